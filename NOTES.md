@@ -1,0 +1,22 @@
+# Notes
+
+## Open questions about the spec
+- **May a question be asked again once its answer is withdrawn?** SPEC.md says "never asked about
+  twice", so it isn't. The call is a suspect again, and she can answer for it whenever she likes.
+  If the search can't finish without that answer, it ends as undecided and lists the call.
+- **Does trusting a function cover the calls that it makes?** No. If she trusts `map` and passes it
+  her own faulty function, that function is still found. Otherwise `map`'s innocent caller would be
+  blamed. To trust a whole library, she names its helpers too.
+- **Does withdrawing an answer restore a suspect that another answer also clears?** No. The suspects
+  become what they'd be if she had never given the withdrawn answer.
+
+## Rules that must always hold
+1. A call is blamed only when it's known to be wrong, and all its direct calls are confirmed or
+   trusted.
+2. If my answers are true and my trust is deserved, the blamed call really did get only right
+   results from its calls.
+3. I'm never asked twice about the same function, arguments and result, and never about a function
+   that I trust.
+4. Withdrawing an answer restores exactly the suspects that it had cleared.
+5. If I answer every question with yes or no, a call is blamed. "Unsure" clears nothing.
+6. Each question splits the suspects as near to half as the tree allows.
