@@ -1,0 +1,68 @@
+// The last call is the root.
+fn search_of(callees: List<List<Size>>, trusted: [Int] = []) -> Search {
+  Search(callees, List.filled_by(callees.size, call => trusted.has(call)), callees.size - 1)
+}
+
+// 6 calls 2 and 5, 2 calls 0 and 1, and 5 calls 3 and 4.
+fn seven_calls(trusted: [Int] = []) -> Search {
+  search_of([[], [], [0, 1], [], [], [3, 4], [2, 5]], trusted)
+}
+
+test "a root that made no calls is blamed at once" { expect search_of([[]]).next() == :blame(0) }
+
+test "yes clears a call and what's beneath it, and no clears everything else" {
+  var search = seven_calls()
+  search.answer(0, :yes)
+  expect search.suspects() == [1, 2, 3, 4, 5, 6]
+  search.answer(5, :yes)
+  expect search.suspects() == [1, 2, 6]
+  search.answer(2, :no)
+  expect search.suspects() == [1, 2] and search.next() == :ask(1)
+  search.answer(1, :yes)
+  expect search.suspects() == [2] and search.next() == :blame(2)
+}
+
+test "a call beneath a confirmed one is still a suspect if another suspect made it too" {
+  var search = search_of([[], [0], [0, 1]])
+  search.answer(1, :yes)
+  expect search.next() == :ask(0)
+}
+
+test "a trusted call isn't a suspect, but the calls that it makes are" {
+  var search = seven_calls(trusted: [2, 3, 4, 5])
+  expect search.suspects() == [0, 1, 6]
+  search.answer(0, :yes)
+  expect search.next() == :ask(1)
+  search.answer(1, :yes)
+  expect search.next() == :blame(6)
+}
+
+test "the root is wrong even if it's trusted" {
+  expect search_of([[], [0]], trusted: [0, 1]).next() == :blame(1)
+}
+
+test "unsure clears nothing, and holds up the blame until it's settled" {
+  var search = search_of([[], [0], [1]])
+  search.answer(1, :unsure)
+  expect search.suspects() == [0, 1, 2] and search.next() == :ask(0)
+  search.answer(0, :yes)
+  expect search.next() == :undecided(2)
+  search.answer(1, :no)
+  expect search.next() == :blame(1)
+}
+
+test "a fault can be found beneath an unsure call" {
+  var search = search_of([[], [0], [1]])
+  search.answer(1, :unsure)
+  search.answer(0, :no)
+  expect search.next() == :blame(0)
+}
+
+test "an answer is refused for a call that's settled, cleared or trusted" {
+  var search = seven_calls(trusted: [3])
+  search.answer(2, :yes)
+  expect search.answer(2, :no) fails :already_answered
+  expect search.answer(6, :yes) fails :already_answered
+  expect search.answer(0, :no) fails :not_a_suspect
+  expect search.answer(3, :no) fails :not_a_suspect
+}
