@@ -61,10 +61,46 @@ pub fn Search.suspects(self) -> List<Size> {
   suspects
 }
 
+// Counts the suspects at or beneath each call. One that has several callers is counted under the
+// first to return, where its work was done.
+fn Search.weights(self, in_play: [Bool]) -> List<Int> {
+  var weights = List.filled(in_play.size, 0), is_counted = List.filled(in_play.size, false)
+  for caller, is_in_play in in_play {
+    if not is_in_play { continue }
+    var weight = if @marks[caller] == :trusted { 0 } else { 1 }
+    for callee in @callees[caller] {
+      if not is_counted[callee] { weight += weights[callee] }
+      is_counted[callee] = true
+    }
+
+    weights[caller] = weight
+  }
+
+  weights
+}
+
+// Returns the unasked suspect that leaves the fewest suspects after its less helpful answer. "No"
+// leaves the call's weight, and "yes" leaves the rest. A tie goes to the call that returned first.
+fn Search.best_question(self, in_play: [Bool]) -> Size? {
+  weights = @weights(in_play)
+  total = weights[@lead()]
+  var best: Size? = none, fewest_left = 0
+  for call, is_in_play in in_play {
+    if not is_in_play or @marks[call] != :unasked { continue }
+    left = max(weights[call], total - weights[call])
+    if best is none or left < fewest_left {
+      best = call
+      fewest_left = left
+    }
+  }
+
+  best
+}
+
 pub fn Search.next(self) -> Move {
-  suspects = @suspects()
-  if suspects.first_where(call => @marks[call] == :unasked) is some(call) { return :ask(call) }
-  if suspects.size == 1 { :blame(@lead()) } else { :undecided(@lead()) }
+  if @best_question(@calls_in_play()) is some(call) { return :ask(call) }
+  lead = @lead()
+  if @suspects().all(call => call == lead) { :blame(lead) } else { :undecided(lead) }
 }
 
 // Only a suspect can be answered for. A "no" anywhere else would start a second search, and bring

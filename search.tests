@@ -66,3 +66,65 @@ test "an answer is refused for a call that's settled, cleared or trusted" {
   expect search.answer(0, :no) fails :not_a_suspect
   expect search.answer(3, :no) fails :not_a_suspect
 }
+
+// Answers truthfully when `fault` is the only faulty call, and spoils every call above it. Returns
+// how many questions it took.
+fn questions_to_find(callees: List<List<Size>>, fault: Size) -> Int {
+  var is_wrong = List<Bool>()
+  for call, own in callees {
+    is_wrong.push(call == fault or own.any(callee => is_wrong[callee]))
+  }
+
+  var search = search_of(callees), questions = 0
+  while search.next() is :ask(call) {
+    search.answer(call, if is_wrong[call] { :no } else { :yes })
+    questions += 1
+  }
+
+  expect search.next() == :blame(fault)
+  questions
+}
+
+fn most_questions(callees: List<List<Size>>) -> Int {
+  var most = 0
+  for fault in 0..callees.size { most = max(most, questions_to_find(callees, fault)) }
+  most
+}
+
+// Each call's callees are the `span` calls before it.
+fn ladder(size: Size, span: Size) -> List<List<Size>> {
+  var callees = List<List<Size>>()
+  for call in 0..size {
+    callees.push([])
+    for callee in max(call - span, 0)..call { callees[call].push(callee) }
+  }
+
+  callees
+}
+
+fn add_binary_tree(edit callees: List<List<Size>>, levels: Int) -> Size {
+  var own = List<Size>()
+  if levels > 1 {
+    for _ in 0..2 { own.push(add_binary_tree(edit callees, levels - 1)) }
+  }
+
+  callees.push(own)
+  callees.size - 1
+}
+
+test "a chain of 256 calls takes 8 questions" { expect most_questions(ladder(256, 1)) == 8 }
+
+test "a binary tree of 255 calls takes at most two questions for each level below the root" {
+  var callees = List<List<Size>>()
+  _ = add_binary_tree(edit callees, 8)
+  expect most_questions(callees) <= 14
+}
+
+test "256 calls that share their callees, as Fibonacci's do, take two questions for each halving" {
+  expect most_questions(ladder(256, 2)) <= 16
+}
+
+test "trusted calls don't count toward a half" {
+  expect search_of(ladder(10, 1)).next() == :ask(4)
+  expect search_of(ladder(10, 1), trusted: [0, 1, 2, 3]).next() == :ask(6)
+}
