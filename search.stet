@@ -4,10 +4,10 @@
 pub type Answer = yes | no | unsure
 
 // What is known about a call's result.
-pub type Mark = unasked | trusted | answered(Answer)
+pub type Mark = unasked | trusted | answered(Answer) | withdrawn
 
 // Why an answer can't be given or withdrawn.
-pub type Refusal = already_answered | not_a_suspect
+pub type Refusal = already_answered | not_a_suspect | not_answered
 
 pub type Move = ask(Size) | blame(Size) | undecided(Size)
 
@@ -111,4 +111,12 @@ pub fn Search.answer(edit self, call: Size, answer: Answer) fails Refusal {
   if @marks[call] is :answered(:yes | :no) { fail :already_answered }
   if @marks[call] == :trusted or not @calls_in_play()[call] { fail :not_a_suspect }
   @marks[call] = :answered(answer)
+}
+
+// The call doesn't go back to being unasked, since nothing is asked about twice.
+pub fn Search.withdraw(edit self, call: Size) fails Refusal {
+  require call < @marks.size
+
+  if call == @root or @marks[call] is not :answered(_) { fail :not_answered }
+  @marks[call] = :withdrawn
 }

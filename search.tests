@@ -67,6 +67,36 @@ test "an answer is refused for a call that's settled, cleared or trusted" {
   expect search.answer(3, :no) fails :not_a_suspect
 }
 
+test "withdrawing an answer restores the suspects that only it had cleared" {
+  var search = seven_calls()
+  search.answer(0, :yes)
+  search.answer(5, :yes)
+  search.answer(2, :no)
+  search.withdraw(5)
+  expect search.suspects() == [1, 2]
+  search.withdraw(2)
+  expect search.suspects() == [1, 2, 3, 4, 5, 6]
+  search.withdraw(0)
+  expect search.suspects() == seven_calls().suspects()
+}
+
+test "withdrawing an answer takes back the blame, and the question isn't asked again" {
+  var search = search_of([[], [0]])
+  search.answer(0, :yes)
+  expect search.next() == :blame(1)
+  search.withdraw(0)
+  expect search.next() == :undecided(1)
+  search.answer(0, :no)
+  expect search.next() == :blame(0)
+}
+
+test "only an answer that stands can be withdrawn" {
+  var search = seven_calls(trusted: [3])
+  search.answer(0, :unsure)
+  search.withdraw(0)
+  expect search.withdraw(each(0, 1, 3, 6)) fails :not_answered
+}
+
 // Answers truthfully when `fault` is the only faulty call, and spoils every call above it. Returns
 // how many questions it took.
 fn questions_to_find(callees: List<List<Size>>, fault: Size) -> Int {
