@@ -4,6 +4,13 @@
 // call, so one answer covers them all.
 pub data Call<V: Key + Copy + Owned> { function: Text, arguments: List<V>, result: V }
 
+// Shows a call as in `max(3, 4) = 4`.
+Call<V: Key + Copy + Owned + Shown> is Shown {
+  fn text(self) -> Text {
+    "{@function}({@arguments.map(value => "{value}").join(", ")}) = {@result}"
+  }
+}
+
 // The first time that a call returned. `position` counts the calls that were entered before it, and
 // `callees` has the numbers of its direct calls.
 pub data Run { position: Size, callees: List<Size> }

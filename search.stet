@@ -7,7 +7,18 @@ pub type Answer = yes | no | unsure
 pub type Mark = unasked | trusted | answered(Answer) | withdrawn
 
 // Why an answer can't be given or withdrawn.
-pub type Refusal = already_answered | not_a_suspect | not_answered
+pub type Refusal = not_recorded | already_answered | not_a_suspect | not_answered
+
+Refusal is Shown {
+  fn text(self) -> Text {
+    match self {
+      :not_recorded => "that call isn't in the recording"
+      :already_answered => "that call is already known to be right or wrong"
+      :not_a_suspect => "that call is trusted, or has been cleared"
+      :not_answered => "that call has no answer to withdraw"
+    }
+  }
+}
 
 pub type Move = ask(Size) | blame(Size) | undecided(Size)
 

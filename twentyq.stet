@@ -1,9 +1,102 @@
 // Finds the faulty call in a recorded computation, by asking whether selected results are right.
+//
+// Fill a Recording by `enter` and `leave`, and start a Session with it. Then either give `run` a
+// function that answers questions, or call `next` and `answer` in a loop of your own.
 
 pub module
 
 import ./recording
+import ./search { Search }
 
 pub type Call<V: Key + Copy + Owned> = recording.Call<V>
 pub type Recording<V: Key + Copy + Owned> = recording.Recording<V>
 pub type NotATree = recording.NotATree
+
+// Whether a call's result is right for its arguments: yes, no or unsure.
+pub type Answer = search.Answer
+pub type Refusal = search.Refusal
+
+// A call that returned a wrong result, although each of its direct calls is confirmed or trusted.
+pub data Fault<V: Key + Copy + Owned> {
+  call: Call<V>,
+  // How many calls were entered before it, so the outermost call's position is 0.
+  position: Size,
+  direct_calls: List<Call<V>>,
+}
+
+// There is nothing left to ask, and too little is known to blame a call. The fault is in `wrong` or
+// in one of the `unsettled` calls beneath it, whose answers were unsure or withdrawn. Answering yes
+// or no for those lets the search go on.
+pub data Doubt<V: Key + Copy + Owned> { wrong: Call<V>, unsettled: List<Call<V>> }
+
+pub type Conclusion<V: Key + Copy + Owned> = blamed(Fault<V>) | undecided(Doubt<V>)
+pub type Step<V: Key + Copy + Owned> = ask(Call<V>) | done(Conclusion<V>)
+
+// One search for one fault. A call's number in `search` is its position in `runs`.
+pub type Session<V: Key + Copy + Owned> { runs: Map<Call<V>, recording.Run>, search: Search }
+
+// Starts a search on a recording whose outermost call returned a wrong result. `trusted` names the
+// functions that aren't to be asked about. The calls that those make still are.
+pub fn Session.new(take recorded: Recording<V>, trusted: [Text] = []) -> Session<V> fails NotATree {
+  tree = recording.finish(recorded)
+  trusted_names = Set.of(trusted)
+  is_trusted = tree.runs.map((call, _) => trusted_names.has(call.function))
+  callees = tree.runs.map((_, run) => run.callees)
+  Session { runs: tree.runs, search: Search(callees, is_trusted, tree.root) }
+}
+
+// Returns the question to answer now, or the conclusion if there's none left. It changes nothing,
+// so it returns the same step until an answer is given or withdrawn.
+pub fn Session.next(self) -> Step<V> {
+  match @search.next() {
+    :ask(number) => :ask(@runs.key_at(number))
+    :blame(number) => :done(:blamed(@fault(number)))
+    :undecided(number) => :done(:undecided(@doubt(number)))
+  }
+}
+
+// Says whether a call's result is right. That can be any suspect, and not just the one that was
+// asked about. To change a yes or a no, withdraw it first.
+pub fn Session.answer(edit self, call: Call<V>, answer: Answer) fails Refusal {
+  @search.answer(@runs.position(call) else fail :not_recorded, answer)
+}
+
+// Takes back an answer, however old, and leaves the suspects as they'd be if it had never been
+// given. The call isn't asked about again, but `answer` accepts it whenever it's a suspect.
+pub fn Session.withdraw(edit self, call: Call<V>) fails Refusal {
+  @search.withdraw(@runs.position(call) else fail :not_recorded)
+}
+
+// Puts each question to `judge`, until there are none left. If `judge` fails, the answers so far
+// are kept, and a later run starts with the question that it failed on.
+pub fn Session.run<V: Key + Copy + Owned, E>(
+  edit self,
+  judge: fn(Call<V>) -> Answer fails E,
+) -> Conclusion<V> fails E {
+  loop {
+    match @next() {
+      :ask(call) => {
+        answer = judge(call)
+        @answer(call, answer) catch _ { panic("a question is always about an unanswered suspect") }
+      }
+      :done(conclusion) => return conclusion
+    }
+  }
+}
+
+// The calls that could still be blamed, each listed once, in the order that they first returned.
+pub fn Session.suspects(self) -> List<Call<V>> { @calls(@search.suspects()) }
+
+fn Session.calls(self, numbers: [Size]) -> List<Call<V>> {
+  numbers.map(number => copy @runs.key_at(number))
+}
+
+fn Session.fault(self, number: Size) -> Fault<V> {
+  run = @runs.value_at(number)
+  Fault { call: @runs.key_at(number), position: run.position, direct_calls: @calls(run.callees) }
+}
+
+fn Session.doubt(self, number: Size) -> Doubt<V> {
+  unsettled = @search.suspects().filter(suspect => suspect != number)
+  Doubt { wrong: @runs.key_at(number), unsettled: @calls(unsettled) }
+}

@@ -1,0 +1,79 @@
+import twentyq { Answer, Call, Doubt, Fault, Recording, Session }
+
+fn call_of(function: Str, argument: Int, result: Int) -> Call<Int> {
+  Call { function, arguments: [argument], result }
+}
+
+// This is wrong for 3.
+fn square(edit recording: Recording<Int>, n: Int) -> Int {
+  recording.enter("square", [n])
+  result = if n == 3 { 6 } else { n * n }
+  recording.leave(result)
+  result
+}
+
+// `main` has the library's `sum_by` add up the squares of 1, 2, 2 and 3.
+fn squares() -> Recording<Int> {
+  var recording = Recording<Int>.new(), total = 0
+  recording.enter("main", [])
+  recording.enter("sum_by", [1, 2, 2, 3])
+  for n in [1, 2, 2, 3] { total += square(edit recording, n) }
+  recording.leave(total)
+  recording.leave(total)
+  recording
+}
+
+fn judge_square(call: Call<Int>) -> Answer {
+  if call.result == call.arguments[0] * call.arguments[0] { :yes } else { :no }
+}
+
+expect "{Call<Int> { function: "max", arguments: [3, 4], result: 4 }}" == "max(3, 4) = 4"
+
+test "a faulty callback is found beneath a trusted function, with one question for a repeated call" {
+  var session = Session(squares(), trusted: ["sum_by"]), asked = List<Text>()
+  conclusion = session.run(call => {
+    asked.push("{call}")
+    judge_square(call)
+  })
+
+  expect asked == ["square(1) = 1", "square(2) = 4", "square(3) = 6"]
+  expect conclusion
+    == :blamed(Fault { call: call_of("square", 3, 6), position: 5, direct_calls: [] })
+}
+
+test "a fault comes with the direct calls that were right" {
+  var session = Session(squares(), trusted: ["square"])
+  :blamed(fault) = session.run(_ => :no) else panic("nothing was blamed")
+  expect "{fault.call}" == "sum_by(1, 2, 2, 3) = 15" and fault.position == 1
+  expect fault.direct_calls.map(call => call.result) == [1, 4, 6]
+}
+
+test "an undecided search lists what to settle, and goes on once it's settled" {
+  var session = Session(squares(), trusted: ["sum_by"])
+  main = Call<Int> { function: "main", arguments: [], result: 15 }
+  hard = call_of("square", 3, 6)
+  conclusion = session.run(call => if call == hard { :unsure } else { :yes })
+  expect conclusion == :undecided(Doubt { wrong: main, unsettled: [hard] })
+
+  session.answer(hard, :no)
+  expect session.suspects() == [hard]
+  session.withdraw(hard)
+  expect session.suspects() == [hard, main]
+}
+
+data Tired {}
+
+test "a judge that fails loses no answers" {
+  var session = Session(squares(), trusted: ["sum_by"])
+  expect session.run(call => if call.result == 4 { fail Tired {} } else { :yes }) fails Tired {}
+  expect session.next() == :ask(call_of("square", 2, 4))
+  expect not session.suspects().has(call_of("square", 1, 1))
+}
+
+test "a call that wasn't recorded is refused" {
+  var session = Session(squares())
+  expect session.answer(call_of("square", 3, 9), :yes) fails :not_recorded
+  expect session.withdraw(call_of("square", 3, 9)) fails :not_recorded
+}
+
+test "a session needs a whole tree" { expect Session(Recording<Text>.new()) fails :empty }
