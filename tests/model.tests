@@ -1,0 +1,190 @@
+// Compares sessions on generated trees with a slow model that keeps the whole tree.
+import twentyq { Answer, Call, Recording, Session }
+
+// There are few functions and values, so that calls often repeat, even inside themselves.
+type Function = f | g | library
+type Value = Int where 0 <= it <= 1
+
+// A tree is described by its calls in the order that they start. `leaves` is how many calls return
+// before this one starts.
+data Start { function: Function, argument: Value, result: Value, leaves: Leaves }
+type Leaves = Int where 0 <= it <= 2
+
+data Node { call: Call<Int>, children: List<Int> = [] }
+data Model { nodes: List<Node>, return_order: List<Int>, answers: Map<Call<Int>, Answer> = Map() }
+
+// With `all_different`, no call repeats.
+fn model_of(first: Start, rest: [Start], all_different: Bool) -> Model {
+  var model = Model { nodes: [], return_order: [] }, stack = List<Int>()
+  for at, start in [first] + copy rest {
+    for _ in 0..start.leaves {
+      if stack.size > 1 { model.return_order.push(stack.remove(stack.size - 1)) }
+    }
+
+    if stack.last() is some(parent) { model.nodes[parent].children.push(at) }
+    argument = if all_different { at } else { start.argument }
+    call = Call<Int> { function: start.function.name, arguments: [argument], result: start.result }
+    model.nodes.push(Node { call })
+    stack.push(at)
+  }
+
+  model.return_order.append(stack.reversed())
+  model
+}
+
+fn Model.record(self, edit recording: Recording<Int>, at: Int) {
+  recording.enter(@nodes[at].call.function, @nodes[at].call.arguments)
+  for child in @nodes[at].children { @record(edit recording, child) }
+  recording.leave(@nodes[at].call.result) catch _ { panic("the call was entered") }
+}
+
+fn Model.session(self) -> Session<Int> {
+  var recording = Recording<Int>.new()
+  @record(edit recording, 0)
+  Session(recording, trusted: ["library"])
+}
+
+fn Model.is_trusted(self, call: Call<Int>) -> Bool {
+  call.function == "library" and call != @nodes[0].call
+}
+
+fn Model.is_wrong(self, call: Call<Int>) -> Bool {
+  call == @nodes[0].call or @answers.get(call) == :no
+}
+
+// Adds a call and those beneath its first run, but stops at any that's confirmed.
+fn Model.collect(self, call: Call<Int>, edit found: Set<Call<Int>>) {
+  if @answers.get(call) == :yes or found.has(call) { return }
+  found.add(call)
+  first = @return_order.first_where(at => @nodes[at].call == call) else panic("it was recorded")
+  for child in @nodes[first].children { @collect(@nodes[child].call, edit found) }
+}
+
+// A suspect isn't trusted, and is at or beneath every call that's known to be wrong.
+fn Model.suspects(self) -> Set<Call<Int>> {
+  var suspects = Set.of(@nodes.map(node => node.call).filter(call => not @is_trusted(call)))
+  for node in @nodes {
+    if not @is_wrong(node.call) { continue }
+    var beneath = Set<Call<Int>>()
+    @collect(node.call, edit beneath)
+    suspects = suspects.intersection(beneath)
+  }
+
+  suspects
+}
+
+// A number picks one of the tree's calls, or one of the answers.
+type Action = reply(Answer) | volunteer(u8, Answer) | withdraw(u8)
+
+test "a session keeps the rules, whatever is answered or withdrawn" (
+  first: Start,
+  rest: List<Start>,
+  all_different: Bool,
+  actions: List<Action>,
+) {
+  var model = model_of(first, rest, all_different), asked = Set<Call<Int>>()
+  var session = model.session()
+  for action in actions {
+    before = model.suspects()
+    match action {
+      :reply(answer) => if session.next() is :ask(call) {
+        expect not asked.has(call) and before.has(call) and not model.is_wrong(call)
+        session.answer(call, answer)
+        model.answers[call] = answer
+        asked.add(call)
+      }
+      :volunteer(pick, answer) => {
+        call = model.nodes[Int(pick) % model.nodes.size].call
+        if before.has(call) and not model.is_wrong(call) {
+          session.answer(call, answer)
+          model.answers[call] = answer
+          asked.add(call)
+        } else {
+          expect session.answer(call, answer) fails :already_answered | :not_a_suspect
+        }
+      }
+      :withdraw(pick) => if not model.answers.is_empty() {
+        call = copy model.answers.key_at(Int(pick) % model.answers.size)
+        session.withdraw(call)
+        model.answers.swap_remove(call)
+        expect Set.of(session.suspects()).has_all(before)
+      }
+    }
+
+    expect Set.of(session.suspects()) == model.suspects()
+    check_conclusion(session, model, asked)
+  }
+}
+
+fn check_conclusion(session: Session<Int>, model: Model, asked: Set<Call<Int>>) {
+  match session.next() {
+    :ask(_) => {}
+    :done(:blamed(fault)) => {
+      node = model.nodes[fault.position]
+      direct_calls = node.children.map(child => model.nodes[child].call)
+      expect node.call == fault.call and model.is_wrong(fault.call)
+      expect Set.of(fault.direct_calls) == Set.of(direct_calls)
+      expect direct_calls.all(call => model.is_trusted(call) or model.answers.get(call) == :yes)
+    }
+    :done(:undecided(doubt)) => {
+      expect model.is_wrong(doubt.wrong) and not doubt.unsettled.is_empty()
+      expect Set.of(doubt.unsettled + [doubt.wrong]) == model.suspects()
+      expect doubt.unsettled.all(call => asked.has(call) and not model.is_wrong(call))
+    }
+  }
+}
+
+// Any number of calls are wrong here, and a wrong call needn't spoil its caller. Only the library
+// is honest: it's wrong just when one of its calls is.
+test "true answers lead to a wrong call whose own calls were right" (
+  first: Start,
+  rest: List<Start>,
+  all_different: Bool,
+) {
+  model = model_of(first, rest, all_different)
+  var is_wrong = Map<Call<Int>, Bool>()
+  for at in model.return_order {
+    node = model.nodes[at]
+    _ = is_wrong.get_or_insert(
+      node.call,
+      if model.is_trusted(node.call) {
+        node.children.any(child => is_wrong[model.nodes[child].call])
+      } else {
+        node.call == model.nodes[0].call or node.call.result == 1
+      },
+    )
+  }
+
+  var session = model.session()
+  conclusion = session.run(call => if is_wrong[call] { :no } else { :yes })
+  :blamed(fault) = conclusion else panic("nothing was blamed")
+  expect is_wrong[fault.call]
+  expect model.nodes[fault.position].children.all(child => not is_wrong[model.nodes[child].call])
+}
+
+fn Model.most_suspects_after(self, call: Call<Int>) -> Int {
+  var confirmed = copy self, refuted = copy self
+  confirmed.answers[call] = :yes
+  refuted.answers[call] = :no
+  max(confirmed.suspects().size, refuted.suspects().size)
+}
+
+test "where no call repeats, no other question would split the suspects more evenly" (
+  first: Start,
+  rest: List<Start>,
+  answers: List<Answer>,
+) {
+  var model = model_of(first, rest, true)
+  var session = model.session()
+  for answer in answers {
+    :ask(call) = session.next() else break
+    most = model.most_suspects_after(call)
+    for other in model.suspects() {
+      if model.answers.has(other) or model.is_wrong(other) { continue }
+      expect most <= model.most_suspects_after(other)
+    }
+
+    session.answer(call, answer)
+    model.answers[call] = answer
+  }
+}
