@@ -1,0 +1,107 @@
+// Searches large recordings of several shapes, and checks the blame and the number of questions.
+import twentyq { Call, Recording, Session }
+
+data Miss { shape: Text }
+
+// Adds up from..to. Splitting in halves makes a balanced tree, and splitting off one number at a
+// time makes a flat one. It's wrong for the one number `fault`.
+// allow(may-not-terminate): each part is shorter than the whole
+fn total(edit recording: Recording<Int>, from: Int, to: Int, is_flat: Bool, fault: Int) -> Int {
+  recording.enter("total", [from, to])
+  var result = 0
+  if to - from == 1 {
+    result = if from == fault { from + 1 } else { from }
+  } else {
+    step = if is_flat { 1 } else { (to - from).ceil_div(2) }
+    var at = from
+    while at < to {
+      result += total(edit recording, at, min(at + step, to), is_flat, fault)
+      at += step
+    }
+  }
+
+  recording.leave(result) catch _ { panic("the call was entered") }
+  result
+}
+
+fn true_total(arguments: [Int]) -> Int {
+  (arguments[0] + arguments[1] - 1) * (arguments[1] - arguments[0]) / 2
+}
+
+// A recursion that counts its own depth, and skips a number at `fault`.
+fn chain(depth: Int, fault: Int) -> Recording<Int> {
+  var recording = Recording<Int>.new()
+  for n in reverse 0..depth { recording.enter("count", [n]) }
+  for n in 0..depth {
+    recording.leave(if n < fault { n } else { n + 1 })
+  }
+
+  recording
+}
+
+// Counts the paths across a grid, modulo a prime, with a cache. It's wrong at the cell `fault`.
+// allow(may-not-terminate): x + y falls with each call
+fn paths(
+  edit recording: Recording<Int>,
+  edit cache: Map<(Int, Int), Int>,
+  x: Int,
+  y: Int,
+  fault: (Int, Int)?,
+) -> Int {
+  recording.enter("paths", [x, y])
+  if not cache.has((x, y)) {
+    var count = 1
+    if x > 0 and y > 0 {
+      count = paths(edit recording, edit cache, x - 1, y, fault)
+      count += paths(edit recording, edit cache, x, y - 1, fault)
+    }
+
+    cache[(x, y)] = (count + if fault == (x, y) { 1 } else { 0 }) % 1_000_000_007
+  }
+
+  recording.leave(cache[(x, y)]) catch _ { panic("the call was entered") }
+  cache[(x, y)]
+}
+
+fn check(
+  shape: Str,
+  take recording: Recording<Int>,
+  fault: [Int],
+  most_questions: Int,
+  reference: fn([Int]) -> Int,
+) {
+  size = recording.size
+  start = Clock.monotonic()
+  var session = Session(recording), questions = 0
+  conclusion = session.run(call => {
+    questions += 1
+    if call.result == reference(call.arguments) { :yes } else { :no }
+  })
+
+  Console.print(
+    "{shape}: {size} calls, {questions} questions, {(Clock.monotonic() - start).ms()} ms"
+  )
+  :blamed(found) = conclusion else fail Miss { shape }
+  if found.call.arguments != fault or questions > most_questions { fail Miss { shape } }
+}
+
+fn main() {
+  check("chain", chain(1_000_000, 314_159), [314_159], 20, arguments => arguments[0])
+
+  var balanced = Recording<Int>.new()
+  _ = total(edit balanced, 0, 500_000, false, 314_159)
+  check("balanced", balanced, [314_159, 314_160], 38, true_total)
+
+  // No question can clear more than one of these, and the fault is the last.
+  var flat = Recording<Int>.new()
+  _ = total(edit flat, 0, 5_000, true, 4_999)
+  check("flat", flat, [4_999, 5_000], 5_000, true_total)
+
+  var grid = Recording<Int>.new(), cache = Map<(Int, Int), Int>()
+  var unused = Recording<Int>.new(), right = Map<(Int, Int), Int>()
+  _ = paths(edit grid, edit cache, 100, 100, (61, 37))
+  _ = paths(edit unused, edit right, 100, 100, none)
+
+  // Walking down from the top, two questions to a cell, could take 400.
+  check("cached grid", grid, [61, 37], 400, arguments => right[(arguments[0], arguments[1])])
+}
