@@ -1,6 +1,8 @@
 // The search itself, on numbered calls. It stores only what is known about each call, and works out
 // the suspects from that, so they don't depend on the order of the answers.
 
+part proofs/search
+
 pub type Answer = yes | no | unsure
 
 // What is known about a call's result.
@@ -28,6 +30,45 @@ pub type Search {
   pub readonly marks: List<Mark>,
   pub readonly root: Size,
 }
+  claim @marks.size == @callees.size and @root < @marks.size and @marks[@root] == :answered(:no)
+  claim is_ordered(@callees)
+  claim is_one_trail(@callees, @marks)
+
+// Every call comes after its callees.
+pub spec fn is_ordered(callees: [List<Size>]) -> Bool {
+  every call in 0..callees.size {
+    every callee in callees[call] { callee < call }
+  }
+}
+
+// Whether `to` is `from`, or is beneath it by a way that has no confirmed call.
+pub spec fn reaches(callees: [List<Size>], marks: [Mark], from: Int, to: Int) -> Bool {
+  decreases from - to
+
+  if not (0 <= to <= from and from < marks.size and from < callees.size) { return false }
+  to == from
+    or (marks[to] != :answered(:yes) and any caller in to + 1..from + 1 {
+      callees[caller].any(callee => callee == to) and reaches(callees, marks, from, caller)
+    })
+}
+
+// A suspect isn't trusted, and every call that's known to be wrong reaches it.
+pub spec fn is_suspect(callees: [List<Size>], marks: [Mark], call: Int) -> Bool {
+  0 <= call < marks.size and marks[call] != :trusted and every wrong in 0..marks.size {
+    if marks[wrong] == :answered(:no) { reaches(callees, marks, wrong, call) }
+  }
+}
+
+// The calls that are known to be wrong lie one beneath another.
+pub spec fn is_one_trail(callees: [List<Size>], marks: [Mark]) -> Bool {
+  every outer in 0..marks.size {
+    every inner in 0..outer {
+      if marks[outer] == :answered(:no) and marks[inner] == :answered(:no) {
+        reaches(callees, marks, outer, inner)
+      }
+    }
+  }
+}
 
 // The root's result is wrong, or there would be no search. That outweighs any trust in it.
 pub fn Search.new(take callees: List<List<Size>>, is_trusted: [Bool], root: Size) -> Search {
@@ -43,18 +84,39 @@ pub fn Search.new(take callees: List<List<Size>>, is_trusted: [Bool], root: Size
 
 // The innermost call that's known to be wrong. The fault is in it, or beneath it.
 fn Search.lead(self) -> Size {
+  claim result < @marks.size and @marks[result] == :answered(:no)
+  claim every call in 0..result { @marks[call] != :answered(:no) }
+
   @marks.find(:answered(:no)) else panic("the root is always marked wrong")
 }
 
 // Says of each call whether the lead reaches it without passing through a confirmed call. The
 // search passes through trusted calls, since those may call back into code that isn't trusted.
 fn Search.calls_in_play(self) -> List<Bool> {
+  claim result.size == @marks.size
+  claim every call in 0..@marks.size { result[call] == reaches(@callees, @marks, @lead(), call) }
+
   lead = @lead()
   var in_play = List.filled(@marks.size, false)
   in_play[lead] = true
   for caller in reverse 0..lead + 1 {
+    invariant in_play.size == @marks.size
+    invariant every call in 0..@marks.size {
+      in_play[call] == is_found(@callees, @marks, lead, caller, call)
+    }
+
+    prove in_play[caller] == reaches(@callees, @marks, lead, caller)
     if not in_play[caller] { continue }
-    for callee in @callees[caller] {
+    spec before = in_play
+    for at, callee in @callees[caller] {
+      invariant in_play.size == @marks.size
+      invariant every call in 0..@marks.size {
+        in_play[call]
+          == (before[call]
+            or (@marks[call] != :answered(:yes)
+              and @callees[caller][..at].any(done => done == call)))
+      }
+
       if @marks[callee] != :answered(:yes) { in_play[callee] = true }
     }
   }
@@ -64,6 +126,12 @@ fn Search.calls_in_play(self) -> List<Bool> {
 
 // The calls that could still be blamed, in order.
 pub fn Search.suspects(self) -> List<Size> {
+  claim every call in result { is_suspect(@callees, @marks, call) }
+  claim every call in 0..@marks.size {
+    if is_suspect(@callees, @marks, call) { result.has(call) }
+  }
+
+  proof lead_decides(@callees, @marks, @lead())
   var suspects = List<Size>()
   for call, is_in_play in @calls_in_play() {
     if is_in_play and @marks[call] != :trusted { suspects.push(call) }
@@ -118,16 +186,53 @@ pub fn Search.next(self) -> Move {
 // back calls that had been cleared.
 pub fn Search.answer(edit self, call: Size, answer: Answer) fails Refusal {
   require call < @marks.size
+  claim succeeds
+    == (is_suspect(@callees, old @marks, call) and (old @marks)[call] is not :answered(:yes | :no))
+  claim @marks
+    == if succeeds { (old @marks).with_item_at(call, :answered(answer)) } else { old @marks }
 
+  // An answer never adds a suspect, and an unsure one removes none.
+  claim every other in 0..@marks.size {
+    if is_suspect(@callees, @marks, other) { is_suspect(@callees, old @marks, other) }
+  }
+
+  claim every other in 0..@marks.size {
+    if answer == :unsure and is_suspect(@callees, old @marks, other) {
+      is_suspect(@callees, @marks, other)
+    }
+  }
+
+  proof lead_decides(@callees, @marks, @lead())
   if @marks[call] is :answered(:yes | :no) { fail :already_answered }
   if @marks[call] == :trusted or not @calls_in_play()[call] { fail :not_a_suspect }
   @marks[call] = :answered(answer)
+  proof answer_keeps_trail(@callees, old @marks, @marks, call)
+  proof knowing_less_keeps_suspects(@callees, old @marks, @marks)
+  proof if answer == :unsure { knowing_less_keeps_suspects(@callees, @marks, old @marks) }
 }
 
 // The call doesn't go back to being unasked, since nothing is asked about twice.
 pub fn Search.withdraw(edit self, call: Size) fails Refusal {
   require call < @marks.size
+  spec never_given = (old @marks).with_item_at(call, :unasked)
+
+  claim succeeds == (call != @root and (old @marks)[call] is :answered(_))
+  claim @marks == if succeeds { (old @marks).with_item_at(call, :withdrawn) } else { old @marks }
+
+  // No suspect is lost, and those that come back are just the ones that this answer had cleared.
+  claim every other in 0..@marks.size {
+    if is_suspect(@callees, old @marks, other) { is_suspect(@callees, @marks, other) }
+  }
+
+  claim if succeeds {
+    every other in 0..@marks.size {
+      is_suspect(@callees, @marks, other) == is_suspect(@callees, never_given, other)
+    }
+  }
 
   if call == @root or @marks[call] is not :answered(_) { fail :not_answered }
   @marks[call] = :withdrawn
+  proof knowing_less_keeps_suspects(@callees, @marks, old @marks)
+  proof knowing_less_keeps_suspects(@callees, @marks, never_given)
+  proof knowing_less_keeps_suspects(@callees, never_given, @marks)
 }
