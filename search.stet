@@ -34,6 +34,14 @@ pub type Search {
   claim is_ordered(@callees)
   claim is_one_trail(@callees, @marks)
 
+  // Only an unasked call is asked about, and no call ever becomes unasked again.
+  claim every method {
+    identical(@callees, old @callees) and @root == old @root and every call in 0..@marks.size {
+      (@marks[call] != :unasked or (old @marks)[call] == :unasked)
+        and (@marks[call] == :trusted) == ((old @marks)[call] == :trusted)
+    }
+  }
+
 // Every call comes after its callees.
 pub spec fn is_ordered(callees: [List<Size>]) -> Bool {
   every call in 0..callees.size {
@@ -75,6 +83,11 @@ pub fn Search.new(take callees: List<List<Size>>, is_trusted: [Bool], root: Size
   require is_trusted.size == callees.size and root < callees.size
   require every call in 0..callees.size {
     every callee in callees[call] { callee < call }
+  }
+
+  claim result.callees == old callees and result.root == root
+  claim every call in 0..is_trusted.size {
+    call == root or result.marks[call] == if is_trusted[call] { Mark.trusted } else { Mark.unasked }
   }
 
   var marks = is_trusted.map(trusted => if trusted { Mark.trusted } else { Mark.unasked })
@@ -161,6 +174,15 @@ fn Search.weights(self, in_play: [Bool]) -> List<Int> {
 // Returns the unasked suspect that leaves the fewest suspects after its less helpful answer. "No"
 // leaves the call's weight, and "yes" leaves the rest. A tie goes to the call that returned first.
 fn Search.best_question(self, in_play: [Bool]) -> Size? {
+  require in_play.size == @marks.size
+  claim if result is some(call) {
+    call < @marks.size and in_play[call] and @marks[call] == :unasked
+  }
+
+  claim if result is none {
+    every call in 0..@marks.size { not in_play[call] or @marks[call] != :unasked }
+  }
+
   weights = @weights(in_play)
   total = weights[@lead()]
   var best: Size? = none, fewest_left = 0
@@ -177,6 +199,33 @@ fn Search.best_question(self, in_play: [Bool]) -> Size? {
 }
 
 pub fn Search.next(self) -> Move {
+  claim if result is :ask(call) {
+    is_suspect(@callees, @marks, call) and @marks[call] == :unasked
+  }
+
+  claim if result is :blame(call) {
+    call < @marks.size
+      and @marks[call] == :answered(:no)
+      and every callee in @callees[call] { @marks[callee] is :answered(:yes) | :trusted }
+  }
+
+  claim if result is :blame(call) {
+    every other in 0..@marks.size { is_suspect(@callees, @marks, other) == (other == call) }
+  }
+
+  // It gives up only when nothing is left to ask, and some suspect's answer is unsure or withdrawn.
+  claim if result is :undecided(call) {
+    is_suspect(@callees, @marks, call)
+      and @marks[call] == :answered(:no)
+      and (any other in 0..@marks.size { other != call and is_suspect(@callees, @marks, other) })
+      and every other in 0..@marks.size {
+        other == call
+          or not is_suspect(@callees, @marks, other)
+          or @marks[other] is :answered(:unsure) | :withdrawn
+      }
+  }
+
+  proof lead_decides(@callees, @marks, @lead())
   if @best_question(@calls_in_play()) is some(call) { return :ask(call) }
   lead = @lead()
   if @suspects().all(call => call == lead) { :blame(lead) } else { :undecided(lead) }
@@ -235,4 +284,29 @@ pub fn Search.withdraw(edit self, call: Size) fails Refusal {
   proof knowing_less_keeps_suspects(@callees, @marks, old @marks)
   proof knowing_less_keeps_suspects(@callees, @marks, never_given)
   proof knowing_less_keeps_suspects(@callees, never_given, @marks)
+}
+
+// `is_right` says which results are really right. The answers agree with it, and a trusted call is
+// right if its own calls are.
+pub spec fn is_truthful(search: Search, is_right: [Bool]) -> Bool {
+  is_right.size == search.marks.size and every call in 0..is_right.size {
+    match search.marks[call] {
+      :answered(:yes) => is_right[call]
+      :answered(:no) => not is_right[call]
+      :trusted => is_right[call] or any callee in search.callees[call] { not is_right[callee] }
+      :answered(:unsure) | :unasked | :withdrawn => true
+    }
+  }
+}
+
+// No call is blamed for passing on another's mistake, even one that came through a trusted call.
+pub proof fn blame_is_deserved(search: Search, is_right: [Bool], call: Size) {
+  require is_truthful(search, is_right), search.next() == :blame(call)
+  claim not is_right[call] and every callee in search.callees[call] { is_right[callee] }
+
+  lead_decides(search.callees, search.marks, search.lead())
+  prove call == search.lead()
+  prove every callee in search.callees[call] { is_right[callee] } by {
+    if search.marks[callee] != :answered(:yes) { right_beneath(search, is_right, call, callee) }
+  }
 }

@@ -108,3 +108,23 @@ proof fn knowing_less_keeps_suspects(callees: [List<Size>], less: [Mark], more: 
     still_reaches(callees, more, less, from, to)
   }
 }
+
+// With no other suspect left, all that's in play beneath the lead is trusted, and rests on
+// confirmed calls.
+proof fn right_beneath(search: Search, is_right: [Bool], lead: Int, call: Int) {
+  require is_truthful(search, is_right), 0 <= call < lead < search.marks.size
+  require every other in 0..lead {
+    not reaches(search.callees, search.marks, lead, other) or search.marks[other] == :trusted
+  }
+
+  require reaches(search.callees, search.marks, lead, call)
+  decreases call
+  claim is_right[call]
+
+  prove every callee in search.callees[call] { is_right[callee] } by {
+    if search.marks[callee] != :answered(:yes) {
+      prove reaches(search.callees, search.marks, lead, callee)
+      right_beneath(search, is_right, lead, callee)
+    }
+  }
+}
