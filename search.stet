@@ -42,42 +42,6 @@ pub type Search {
     }
   }
 
-// Every call comes after its callees.
-pub spec fn is_ordered(callees: [List<Size>]) -> Bool {
-  every call in 0..callees.size {
-    every callee in callees[call] { callee < call }
-  }
-}
-
-// Whether `to` is `from`, or is beneath it by a way that has no confirmed call.
-pub spec fn reaches(callees: [List<Size>], marks: [Mark], from: Int, to: Int) -> Bool {
-  decreases from - to
-
-  if not (0 <= to <= from and from < marks.size and from < callees.size) { return false }
-  to == from
-    or (marks[to] != :answered(:yes) and any caller in to + 1..from + 1 {
-      callees[caller].any(callee => callee == to) and reaches(callees, marks, from, caller)
-    })
-}
-
-// A suspect isn't trusted, and every call that's known to be wrong reaches it.
-pub spec fn is_suspect(callees: [List<Size>], marks: [Mark], call: Int) -> Bool {
-  0 <= call < marks.size and marks[call] != :trusted and every wrong in 0..marks.size {
-    if marks[wrong] == :answered(:no) { reaches(callees, marks, wrong, call) }
-  }
-}
-
-// The calls that are known to be wrong lie one beneath another.
-pub spec fn is_one_trail(callees: [List<Size>], marks: [Mark]) -> Bool {
-  every outer in 0..marks.size {
-    every inner in 0..outer {
-      if marks[outer] == :answered(:no) and marks[inner] == :answered(:no) {
-        reaches(callees, marks, outer, inner)
-      }
-    }
-  }
-}
-
 // The root's result is wrong, or there would be no search. That outweighs any trust in it.
 pub fn Search.new(take callees: List<List<Size>>, is_trusted: [Bool], root: Size) -> Search {
   require is_trusted.size == callees.size and root < callees.size
@@ -251,12 +215,21 @@ pub fn Search.answer(edit self, call: Size, answer: Answer) fails Refusal {
     }
   }
 
+  claim every other in 0..@marks.size {
+    if succeeds {
+      is_suspect(@callees, @marks.with_item_at(call, :unasked), other)
+        == is_suspect(@callees, old @marks, other)
+    }
+  }
+
   proof lead_decides(@callees, @marks, @lead())
   if @marks[call] is :answered(:yes | :no) { fail :already_answered }
   if @marks[call] == :trusted or not @calls_in_play()[call] { fail :not_a_suspect }
   @marks[call] = :answered(answer)
   proof answer_keeps_trail(@callees, old @marks, @marks, call)
   proof knowing_less_keeps_suspects(@callees, old @marks, @marks)
+  proof knowing_less_keeps_suspects(@callees, old @marks, @marks.with_item_at(call, :unasked))
+  proof knowing_less_keeps_suspects(@callees, @marks.with_item_at(call, :unasked), old @marks)
   proof if answer == :unsure { knowing_less_keeps_suspects(@callees, @marks, old @marks) }
 }
 
@@ -284,6 +257,44 @@ pub fn Search.withdraw(edit self, call: Size) fails Refusal {
   proof knowing_less_keeps_suspects(@callees, @marks, old @marks)
   proof knowing_less_keeps_suspects(@callees, @marks, never_given)
   proof knowing_less_keeps_suspects(@callees, never_given, @marks)
+}
+
+// The claims above are written in these terms, which are never compiled.
+
+// Every call comes after its callees.
+pub spec fn is_ordered(callees: [List<Size>]) -> Bool {
+  every call in 0..callees.size {
+    every callee in callees[call] { callee < call }
+  }
+}
+
+// Whether `to` is `from`, or is beneath it by a way that has no confirmed call.
+pub spec fn reaches(callees: [List<Size>], marks: [Mark], from: Int, to: Int) -> Bool {
+  decreases from - to
+
+  if not (0 <= to <= from and from < marks.size and from < callees.size) { return false }
+  to == from
+    or (marks[to] != :answered(:yes) and any caller in to + 1..from + 1 {
+      callees[caller].any(callee => callee == to) and reaches(callees, marks, from, caller)
+    })
+}
+
+// A suspect isn't trusted, and every call that's known to be wrong reaches it.
+pub spec fn is_suspect(callees: [List<Size>], marks: [Mark], call: Int) -> Bool {
+  0 <= call < marks.size and marks[call] != :trusted and every wrong in 0..marks.size {
+    if marks[wrong] == :answered(:no) { reaches(callees, marks, wrong, call) }
+  }
+}
+
+// The calls that are known to be wrong lie one beneath another.
+pub spec fn is_one_trail(callees: [List<Size>], marks: [Mark]) -> Bool {
+  every outer in 0..marks.size {
+    every inner in 0..outer {
+      if marks[outer] == :answered(:no) and marks[inner] == :answered(:no) {
+        reaches(callees, marks, outer, inner)
+      }
+    }
+  }
 }
 
 // `is_right` says which results are really right. The answers agree with it, and a trusted call is

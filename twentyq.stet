@@ -34,10 +34,24 @@ pub type Step<V: Key + Copy + Owned> = ask(Call<V>) | done(Conclusion<V>)
 
 // One search for one fault. A call's number in `search` is its position in `runs`.
 pub type Session<V: Key + Copy + Owned> { runs: Map<Call<V>, recording.Run>, search: Search }
+  claim @runs.size == @search.marks.size
+  claim every number in 0..@runs.size { @runs.value_at(number).callees == @search.callees[number] }
 
 // Starts a search on a recording whose outermost call returned a wrong result. `trusted` names the
 // functions that aren't to be asked about. The calls that those make still are.
 pub fn Session.new(take recorded: Recording<V>, trusted: [Text] = []) -> Session<V> fails NotATree {
+  claim every call: Call<V> {
+    if succeeds and result.mark(call) is some(mark) {
+      if result.is_outermost(call) {
+        mark == :answered(:no)
+      } else if trusted.has(call.function) {
+        mark == :trusted
+      } else {
+        mark == :unasked
+      }
+    }
+  }
+
   tree = recording.finish(recorded)
   trusted_names = Set.of(trusted)
   is_trusted = tree.runs.map((call, _) => trusted_names.has(call.function))
@@ -48,6 +62,25 @@ pub fn Session.new(take recorded: Recording<V>, trusted: [Text] = []) -> Session
 // Returns the question to answer now, or the conclusion if there's none left. It changes nothing,
 // so it returns the same step until an answer is given or withdrawn.
 pub fn Session.next(self) -> Step<V> {
+  claim if result is :ask(call) { @mark(call) == :unasked and @is_suspect(call) }
+  claim if result is :done(:blamed(fault)) {
+    @mark(fault.call) == :answered(:no) and every callee: Call<V> {
+      if @is_direct_call(fault.call, callee) {
+        @mark(callee) == :answered(:yes) or @mark(callee) == :trusted
+      }
+    }
+  }
+
+  claim if result is :done(:blamed(fault)) {
+    every call: Call<V> { @is_suspect(call) == (call == fault.call) }
+  }
+
+  claim if result is :done(:undecided(doubt)) {
+    not doubt.unsettled.is_empty() and every call in doubt.unsettled {
+      @mark(call) == :answered(:unsure) or @mark(call) == :withdrawn
+    }
+  }
+
   match @search.next() {
     :ask(number) => :ask(@runs.key_at(number))
     :blame(number) => :done(:blamed(@fault(number)))
@@ -58,12 +91,44 @@ pub fn Session.next(self) -> Step<V> {
 // Says whether a call's result is right. That can be any suspect, and not just the one that was
 // asked about. To change a yes or a no, withdraw it first.
 pub fn Session.answer(edit self, call: Call<V>, answer: Answer) fails Refusal {
+  claim succeeds == ((old self).is_suspect(call) and (old self).mark(call) != :answered(:no))
+  claim every other: Call<V> {
+    @mark(other)
+      == if succeeds and other == call {
+        some(Mark.answered(answer))
+      } else {
+        (old self).mark(other)
+      }
+  }
+
+  claim every other: Call<V> {
+    if succeeds {
+      @is_suspect_without(call, other) == (old self).is_suspect(other)
+    }
+  }
+
   @search.answer(@runs.position(call) else fail :not_recorded, answer)
 }
 
 // Takes back an answer, however old, and leaves the suspects as they'd be if it had never been
 // given. The call isn't asked about again, but `answer` accepts it whenever it's a suspect.
 pub fn Session.withdraw(edit self, call: Call<V>) fails Refusal {
+  claim succeeds == ((old self).mark(call) is some(:answered(_)) and not @is_outermost(call))
+  claim every other: Call<V> {
+    @mark(other)
+      == if succeeds and other == call { some(Mark.withdrawn) } else { (old self).mark(other) }
+  }
+
+  claim every other: Call<V> {
+    if (old self).is_suspect(other) { @is_suspect(other) }
+  }
+
+  claim every other: Call<V> {
+    if succeeds {
+      @is_suspect(other) == (old self).is_suspect_without(call, other)
+    }
+  }
+
   @search.withdraw(@runs.position(call) else fail :not_recorded)
 }
 
@@ -73,7 +138,11 @@ pub fn Session.run<V: Key + Copy + Owned, E>(
   edit self,
   judge: fn(Call<V>) -> Answer fails E,
 ) -> Conclusion<V> fails E {
+  claim if succeeds { @next() == :done(result) }
+
   loop {
+    decreases @search.marks.count(mark => mark == :unasked)
+
     match @next() {
       :ask(call) => {
         answer = judge(call)
@@ -85,7 +154,11 @@ pub fn Session.run<V: Key + Copy + Owned, E>(
 }
 
 // The calls that could still be blamed, each listed once, in the order that they first returned.
-pub fn Session.suspects(self) -> List<Call<V>> { @calls(@search.suspects()) }
+pub fn Session.suspects(self) -> List<Call<V>> {
+  claim every call: Call<V> { result.has(call) == @is_suspect(call) }
+
+  @calls(@search.suspects())
+}
 
 fn Session.calls(self, numbers: [Size]) -> List<Call<V>> {
   numbers.map(number => copy @runs.key_at(number))
@@ -99,4 +172,33 @@ fn Session.fault(self, number: Size) -> Fault<V> {
 fn Session.doubt(self, number: Size) -> Doubt<V> {
   unsettled = @search.suspects().filter(suspect => suspect != number)
   Doubt { wrong: @runs.key_at(number), unsettled: @calls(unsettled) }
+}
+
+// The claims above are written in these terms, which are never compiled.
+
+pub type Mark = search.Mark
+
+// What is known about a call, or none if it isn't in the recording.
+pub spec fn Session.mark(self, call: Call<V>) -> Mark? {
+  @search.marks.get(try @runs.position(call))
+}
+
+pub spec fn Session.is_suspect(self, call: Call<V>) -> Bool {
+  @runs.position(call) is some(number) and search.is_suspect(@search.callees, @search.marks, number)
+}
+
+// Whether `call` would be a suspect, if `answered` had never been answered for.
+pub spec fn Session.is_suspect_without(self, answered: Call<V>, call: Call<V>) -> Bool {
+  @runs.position(answered) is some(skipped)
+    and @runs.position(call) is some(number)
+    and search.is_suspect(@search.callees, @search.marks.with_item_at(skipped, :unasked), number)
+}
+
+// Whether the first run of `caller` made the call `callee`.
+pub spec fn Session.is_direct_call(self, caller: Call<V>, callee: Call<V>) -> Bool {
+  @runs.get(caller) is some(run) and any number in run.callees { @runs.position(callee) == number }
+}
+
+pub spec fn Session.is_outermost(self, call: Call<V>) -> Bool {
+  @runs.position(call) == @search.root
 }
