@@ -13,9 +13,6 @@ pub fn questions_asked(edit session: Session<Text>, actions: [Action]) -> List<C
   var asked = List<Call<Text>>()
   for action in actions {
     invariant every call in asked { session.mark(call) != :unasked }
-    invariant every later in 0..asked.size {
-      every earlier in 0..later { asked[earlier] != asked[later] }
-    }
 
     match action {
       :reply(answer) => if session.next() is :ask(call) {

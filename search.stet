@@ -77,16 +77,13 @@ fn Search.calls_in_play(self) -> List<Bool> {
   var in_play = List.filled(@marks.size, false)
   in_play[lead] = true
   for caller in reverse 0..lead + 1 {
-    invariant in_play.size == @marks.size
     invariant every call in 0..@marks.size {
       in_play[call] == is_found(@callees, @marks, lead, caller, call)
     }
 
-    prove in_play[caller] == reaches(@callees, @marks, lead, caller)
     if not in_play[caller] { continue }
     spec before = in_play
     for at, callee in @callees[caller] {
-      invariant in_play.size == @marks.size
       invariant every call in 0..@marks.size {
         in_play[call]
           == (before[call]
@@ -227,10 +224,6 @@ pub fn Search.answer(edit self, call: Size, answer: Answer) fails Refusal {
   if @marks[call] == :trusted or not @calls_in_play()[call] { fail :not_a_suspect }
   @marks[call] = :answered(answer)
   proof answer_keeps_trail(@callees, old @marks, @marks, call)
-  proof knowing_less_keeps_suspects(@callees, old @marks, @marks)
-  proof knowing_less_keeps_suspects(@callees, old @marks, @marks.with_item_at(call, :unasked))
-  proof knowing_less_keeps_suspects(@callees, @marks.with_item_at(call, :unasked), old @marks)
-  proof if answer == :unsure { knowing_less_keeps_suspects(@callees, @marks, old @marks) }
 }
 
 // The call doesn't go back to being unasked, since nothing is asked about twice.
@@ -255,8 +248,6 @@ pub fn Search.withdraw(edit self, call: Size) fails Refusal {
   if call == @root or @marks[call] is not :answered(_) { fail :not_answered }
   @marks[call] = :withdrawn
   proof knowing_less_keeps_suspects(@callees, @marks, old @marks)
-  proof knowing_less_keeps_suspects(@callees, @marks, never_given)
-  proof knowing_less_keeps_suspects(@callees, never_given, @marks)
 }
 
 // The claims above are written in these terms, which are never compiled.
@@ -316,7 +307,6 @@ pub proof fn blame_is_deserved(search: Search, is_right: [Bool], call: Size) {
   claim not is_right[call] and every callee in search.callees[call] { is_right[callee] }
 
   lead_decides(search.callees, search.marks, search.lead())
-  prove call == search.lead()
   prove every callee in search.callees[call] { is_right[callee] } by {
     if search.marks[callee] != :answered(:yes) { right_beneath(search, is_right, call, callee) }
   }

@@ -68,10 +68,6 @@ proof fn answer_keeps_trail(callees: [List<Size>], before: [Mark], after: [Mark]
   require every other in 0..before.size { other == call or after[other] == before[other] }
   claim is_one_trail(callees, after)
 
-  prove every wrong in 0..before.size {
-    if before[wrong] == :answered(:no) { call < wrong and reaches(callees, before, wrong, call) }
-  }
-
   prove every outer in 0..after.size {
     every inner in 0..outer {
       if after[outer] == :answered(:no) and after[inner] == :answered(:no) {
@@ -122,9 +118,6 @@ proof fn right_beneath(search: Search, is_right: [Bool], lead: Int, call: Int) {
   claim is_right[call]
 
   prove every callee in search.callees[call] { is_right[callee] } by {
-    if search.marks[callee] != :answered(:yes) {
-      prove reaches(search.callees, search.marks, lead, callee)
-      right_beneath(search, is_right, lead, callee)
-    }
+    if search.marks[callee] != :answered(:yes) { right_beneath(search, is_right, lead, callee) }
   }
 }
