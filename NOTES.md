@@ -18,5 +18,19 @@
 3. I'm never asked twice about the same function, arguments and result, and never about a function
    that I trust.
 4. Withdrawing an answer restores exactly the suspects that it had cleared.
-5. If I answer every question with yes or no, a call is blamed. "Unsure" clears nothing.
-6. Each question splits the suspects as near to half as the tree allows.
+5. If I answer every question with yes or no, and withdraw nothing, a call is blamed.
+   "Unsure" clears nothing.
+6. Each question splits the suspects as near to half as the tree allows. Where calls repeat, that's
+   by estimate.
+
+## Other rules
+- The outermost call is wrong by assumption. That can't be withdrawn, and it's the one call that
+  can be blamed although its function is trusted.
+- A call that repeats is one suspect, and stands for the first of its runs to return. The calls
+  beneath its later runs aren't searched, so a cache hit is never blamed for the run that filled
+  the cache.
+- An answer says nothing about the same function and arguments with a different result.
+- A session looks for one fault. An answer is refused for a call that's trusted or cleared.
+- If two questions split the suspects equally well, the call that returned first is asked about.
+- A question that gets no answer, as when the judge fails, is still the next question.
+- A trusted name that's nowhere in the recording is ignored.

@@ -1,3 +1,102 @@
 # twentyq
 
-Finds the faulty call in a recorded computation, by asking whether selected results are right.
+Twenty Questions for a Bug: a Stet package that finds the faulty call in a recorded computation.
+
+You record the tree of calls behind a wrong result, and name the functions that you trust. It asks
+whether particular results are right, and a person or a reference implementation answers yes, no or
+unsure. It ends by naming a call that returned a wrong result although its own calls were right.
+
+## Using it
+Add it to your program with `stet add PATH/TO/twentyq local/twentyq`.
+
+```stet
+import local/twentyq { Recording, Session }
+
+fn factorial(edit recording: Recording<Int>, n: Int) -> Int {
+  claim terminates
+
+  recording.enter("factorial", [n])
+  result = if n <= 1 { 1 } else if n == 7 { 5000 } else { n * factorial(edit recording, n - 1) }
+  recording.leave(result)
+  result
+}
+
+fn reference(n: Int) -> Int {
+  var product = 1
+  for factor in 1..=n { product *= factor }
+  product
+}
+
+fn main() {
+  var recording = Recording<Int>.new()
+  _ = factorial(edit recording, 20)
+
+  var session = Session(recording, trusted: [])
+  conclusion = session.run(call => {
+    if call.result == reference(call.arguments[0]) { :yes } else { :no }
+  })
+
+  match conclusion {
+    :blamed(fault) => Console.print("The fault is in {fault.call}")
+    :undecided(doubt) => Console.print("The fault is in or beneath {doubt.wrong}")
+  }
+}
+```
+That prints `The fault is in factorial(7) = 5000`.
+
+Arguments and results can be of any type that can be a Map's key, such as Text or a variant of your
+own. A function's arguments should include all that its result depends on. If you already have a
+tree or a log, walk it, and call `enter` before each call's own calls and `leave` after them.
+
+| Call | What it does |
+|-|-|
+| `Session(recording, trusted)` | Starts a search. The recording has to be one whole tree, whose outermost call is taken to be wrong. |
+| `run(judge)` | Puts each question to `judge`, and returns the conclusion. |
+| `next()` | Returns `:ask(call)` or `:done(conclusion)`, for a loop of your own. |
+| `answer(call, answer)` | Gives `:yes`, `:no` or `:unsure` for any suspect. To change a yes or a no, withdraw it first. |
+| `withdraw(call)` | Takes back any earlier answer. The call isn't asked about again, but you can answer for it. |
+| `suspects()` | Lists the calls that could still be blamed. |
+
+A conclusion is `:blamed(fault)`, with the call, its position and its direct calls. Or it's
+`:undecided(doubt)`, with the unsure and withdrawn calls that you'd have to settle to go on.
+
+demo/main.stet lets you hunt for the bug in a merge sort, with undo:
+
+    stet build demo/main.stet -o tmp/demo
+    tmp/demo         # You answer.
+    tmp/demo auto    # A reference sort answers.
+
+## How many questions
+| Recording | Questions | Time for all of them |
+|-|-|-|
+| A chain or a balanced tree of a million calls | about 20 | 0.1 s |
+| A cached 100 by 100 grid, where calls share callees | up to about 650 | 0.03 s |
+| One call with 5,000 direct calls | up to 5,000 | 0.1 s |
+| One call with 100,000 direct calls | up to 100,000 | 1 minute |
+
+A yes says nothing about a call's siblings, so a long row of direct calls can't be halved. Choosing
+a question takes time in proportion to the number of different calls.
+
+## What's proved
+- A call is blamed only when it's known to be wrong, and each of its direct calls is confirmed or
+  trusted.
+- If the answers are true, and a trusted call is right whenever its own calls are, then the blamed
+  call is really wrong, and its direct calls are really right.
+- Once a question is answered, it's never asked again, whatever is answered or withdrawn later.
+  Only suspects are asked about, and never a function that you trust.
+- Any answer can be withdrawn. That loses no suspect, and leaves the suspects as they'd be if it had
+  never been given.
+- An answer never adds a suspect, and an unsure one removes none.
+- A run ends if its judge keeps answering. It's undecided only if some answer is unsure or withdrawn.
+
+The proofs start from the session's table of different calls and their direct calls. The search is
+proved on numbered calls, whatever their values are. Session, which translates to and from those
+numbers, is proved in full for values that are lists of Ints, and in part for Ints and Texts.
+
+## What's only tested
+- That the table matches what you recorded, and that a fault's position and list of direct calls
+  are right. Generated trees are compared with a slow model.
+- That questions halve the search. Where no call repeats, tests find no question that would split
+  the suspects more evenly. Where calls repeat, the split is an estimate.
+
+That each call is numbered after its direct calls is checked whenever a session starts.
