@@ -32,5 +32,9 @@
 - An answer says nothing about the same function and arguments with a different result.
 - A session looks for one fault. An answer is refused for a call that's trusted or cleared.
 - If two questions split the suspects equally well, the call that returned first is asked about.
+- A shared call beneath a confirmed one stays a suspect, but is taken to be probably right. It
+  doesn't count toward a half, and such calls are asked about last, the latest to return first. That
+  ends once a call that returned before the confirmed one is known to be wrong, or the search has
+  taken four answers for each halving of the recording's different calls.
 - A question that gets no answer, as when the judge fails, is still the next question.
 - A trusted name that's nowhere in the recording is ignored.

@@ -70,12 +70,16 @@ demo/main.stet lets you hunt for the bug in a merge sort, with undo:
 | Recording | Questions | Time for all of them |
 |-|-|-|
 | A chain or a balanced tree of a million calls | about 20 | 0.1 s |
-| A cached 100 by 100 grid, where calls share callees | up to about 650 | 0.03 s |
+| A cached 100 by 100 grid, where calls share callees | about 15 | 0.002 s |
 | One call with 5,000 direct calls | up to 5,000 | 0.1 s |
 | One call with 100,000 direct calls | up to 100,000 | 1 minute |
 
 A yes says nothing about a call's siblings, so a long row of direct calls can't be halved. Choosing
 a question takes time in proportion to the number of different calls.
+
+Shared calls take more questions if a right call can hide a wrong one, as when it takes a minimum.
+The tests' cached 30 by 30 edit distance takes about 20, and up to 40. A fault that's only off by
+one is hidden more often, and can take about 160.
 
 ## What's proved
 - A call is blamed only when it's known to be wrong, and each of its direct calls is confirmed or

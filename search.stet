@@ -114,12 +114,34 @@ pub fn Search.suspects(self) -> List<Size> {
   suspects
 }
 
+// A yes usually means that the calls beneath it are right too. If the search outlasts four answers
+// for each halving, right calls may be hiding wrong ones, and that guess could cost a question a
+// call.
+fn Search.is_out_of_patience(self) -> Bool {
+  @marks.count(mark => mark is :answered(_)) > 4 * @marks.size.bit_width()
+}
+
+// Says of each call from `first` up whether it's beneath a confirmed call that returned before the
+// lead. A later one is no guide, since it may have the lead itself beneath it.
+fn Search.probably_right(self, first: Size, lead: Size) -> List<Bool> {
+  var is_beneath = List.filled(@marks.size, false)
+  if @is_out_of_patience() { return is_beneath }
+  for caller in reverse first..lead {
+    if is_beneath[caller] or @marks[caller] is :answered(:yes) {
+      for callee in @callees[caller] { is_beneath[callee] = true }
+    }
+  }
+
+  is_beneath
+}
+
 // Counts the suspects at or beneath each call. One that has several callers is counted under the
-// first to return, where its work was done.
-fn Search.weights(self, in_play: [Bool]) -> List<Int> {
-  var weights = List.filled(in_play.size, 0), is_counted = List.filled(in_play.size, false)
-  for caller, is_in_play in in_play {
-    if not is_in_play { continue }
+// first to return, where its work was done. One that's probably right isn't counted at all, or a
+// yes would hardly narrow the search where calls are shared.
+fn Search.weights(self, first: Size, lead: Size, in_play: [Bool]) -> List<Int> {
+  var weights = List.filled(in_play.size, 0), is_counted = @probably_right(first, lead)
+  for caller in first..lead + 1 {
+    if not in_play[caller] or is_counted[caller] { continue }
     var weight = if @marks[caller] == :trusted { 0 } else { 1 }
     for callee in @callees[caller] {
       if not is_counted[callee] { weight += weights[callee] }
@@ -134,6 +156,8 @@ fn Search.weights(self, in_play: [Bool]) -> List<Int> {
 
 // Returns the unasked suspect that leaves the fewest suspects after its less helpful answer. "No"
 // leaves the call's weight, and "yes" leaves the rest. A tie goes to the call that returned first.
+// Calls that weigh nothing come last, from the lead down, since confirming its own calls ends the
+// search.
 fn Search.best_question(self, in_play: [Bool]) -> Size? {
   require in_play.size == @marks.size
   claim if result is some(call) {
@@ -144,13 +168,15 @@ fn Search.best_question(self, in_play: [Bool]) -> Size? {
     every call in 0..@marks.size { not in_play[call] or @marks[call] != :unasked }
   }
 
-  weights = @weights(in_play)
-  total = weights[@lead()]
+  first = try in_play.find(true)
+  lead = @lead()
+  weights = @weights(first, lead, in_play)
+  total = weights[lead]
   var best: Size? = none, fewest_left = 0
-  for call, is_in_play in in_play {
-    if not is_in_play or @marks[call] != :unasked { continue }
+  for call in first..in_play.size {
+    if not in_play[call] or @marks[call] != :unasked { continue }
     left = max(weights[call], total - weights[call])
-    if best is none or left < fewest_left {
+    if best is none or left < fewest_left or fewest_left == total {
       best = call
       fewest_left = left
     }

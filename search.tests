@@ -158,3 +158,33 @@ test "trusted calls don't count toward a half" {
   expect search_of(ladder(10, 1)).next() == :ask(4)
   expect search_of(ladder(10, 1), trusted: [0, 1, 2, 3]).next() == :ask(6)
 }
+
+test "a shared call beneath a confirmed one is a suspect, but doesn't count toward a half" {
+  var search = search_of(ladder(20, 2))
+  search.answer(9, :yes)
+  expect search.suspects().size == 19 and search.next() == :ask(14)
+  search.answer(10, :no)
+  expect search.next() == :ask(8)
+}
+
+test "a confirmed call is no guide once a call beneath it is wrong" {
+  var search = search_of(ladder(20, 2))
+  search.answer(10, :yes)
+  search.answer(9, :no)
+  expect search.next() == :ask(4)
+}
+
+// This judge says yes whenever the first call would still be a suspect, so every yes is misleading.
+// It gets the 4 * 13 answers of patience, and then two questions for each of 12 halvings.
+test "right calls that hide the fault can't turn the search into a walk down 4,096 calls" {
+  var search = search_of(ladder(4096, 2)), questions = 0
+  while search.next() is :ask(call) {
+    var confirmed = copy search
+    confirmed.answer(call, :yes)
+    search.answer(call, if confirmed.suspects().has(0) { :yes } else { :no })
+    questions += 1
+  }
+
+  expect search.next() == :blame(0)
+  expect questions <= 4 * 13 + 2 * 12
+}

@@ -97,11 +97,15 @@ fn main() {
   _ = total(edit flat, 0, 5_000, true, 4_999)
   check("flat", flat, [4_999, 5_000], 5_000, true_total)
 
-  var grid = Recording<Int>.new(), cache = Map<(Int, Int), Int>()
   var unused = Recording<Int>.new(), right = Map<(Int, Int), Int>()
-  _ = paths(edit grid, edit cache, 100, 100, (61, 37))
   _ = paths(edit unused, edit right, 100, 100, none)
 
-  // Walking down from the top, two questions to a cell, could take 400.
-  check("cached grid", grid, [61, 37], 400, arguments => right[(arguments[0], arguments[1])])
+  // Its 10,200 different calls take 14 halvings, and the fault has two calls to confirm.
+  for x in 1..=100 by 3 {
+    for y in 1..=100 by 9 {
+      var grid = Recording<Int>.new(), cache = Map<(Int, Int), Int>()
+      _ = paths(edit grid, edit cache, 100, 100, (x, y))
+      check("cached grid, wrong at {x}, {y}", grid, [x, y], 16, cell => right[(cell[0], cell[1])])
+    }
+  }
 }

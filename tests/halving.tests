@@ -1,0 +1,90 @@
+// Counts the questions on cached recursions, whose calls share their callees, with the fault in
+// each call in turn.
+import twentyq { Call, Recording, Session }
+
+type Cell = (Int, Int)
+
+// A sum passes every wrong result on. A minimum often hides one, so that a right call can have a
+// wrong one beneath it.
+type Rule = sum | minimum
+
+// The call for a cell makes one for the cell that's each of `steps` back, until it meets an edge.
+data Shape { start: Cell, steps: List<Cell>, rule: Rule }
+data Computation { recording: Recording<Int>, cache: Map<Cell, Int>, fault: Cell? }
+
+fn Computation.solve(edit self, shape: Shape, cell: Cell) -> Int {
+  (x, y) = cell
+  @recording.enter("solve", [x, y])
+  if not @cache.has(cell) {
+    var parts = List<Int>()
+    for (across, down) in shape.steps {
+      if x == 0 or y == 0 or across > x { continue }
+
+      // As in edit distance, a diagonal step is free where two letters match.
+      cost = if across == down and x * x % 7 == y % 5 { 0 } else { 1 }
+      parts.push(@solve(shape, (x - across, y - down)) + cost)
+    }
+
+    value = match shape.rule {
+      :sum => parts.sum() % 1_000_000_007
+      :minimum => parts.min() else (x + y)
+    }
+
+    @cache[cell] = if @fault == cell { value - 3 } else { value }
+  }
+
+  @recording.leave(@cache[cell]) catch _ { panic("the call was entered") }
+  @cache[cell]
+}
+
+fn compute(shape: Shape, fault: Cell?) -> Computation {
+  var computation = Computation { recording: Recording<Int>.new(), cache: Map(), fault }
+  _ = computation.solve(shape, shape.start)
+  computation
+}
+
+data Tally { faults: Int, median: Int, most: Int }
+
+// Searches for each fault that spoils the final result, and expects it to be the call that's
+// blamed.
+fn questions(shape: Shape) -> Tally {
+  right = compute(shape, none).cache
+  var counts = List<Int>()
+  for fault, _ in right {
+    computation = compute(shape, fault)
+    if computation.cache[shape.start] == right[shape.start] { continue }
+    var session = Session(computation.recording), count = 0
+    conclusion = session.run(call => {
+      count += 1
+      if call.result == right[cell_of(call)] { :yes } else { :no }
+    })
+
+    expect conclusion is :blamed(found) and cell_of(found.call) == fault
+    counts.push(count)
+  }
+
+  counts.sort()
+  Tally { faults: counts.size, median: counts[counts.size / 2], most: counts[counts.size - 1] }
+}
+
+fn cell_of(call: Call<Int>) -> Cell { (call.arguments[0], call.arguments[1]) }
+
+const grid: List<Cell> = [(1, 0), (0, 1)]
+const edit_distance: List<Cell> = [(1, 0), (0, 1), (1, 1)]
+const coins: List<Cell> = [(25, 0), (10, 0), (5, 0), (1, 0)]
+
+test "a 30 by 30 table takes ten halvings, and a question for each of the fault's own calls" {
+  steps = each(grid, edit_distance, edit_distance.reversed())
+  tally = questions(Shape { start: (30, 30), steps, rule: :sum })
+  expect tally.faults >= 960 and tally.most <= 10 + steps.size
+}
+
+test "making change for 500 takes nine halvings, and a question for each coin" {
+  tally = questions(Shape { start: (500, 1), steps: coins, rule: :sum })
+  expect tally.faults == 501 and tally.most <= 9 + coins.size
+}
+
+test "edit distance, whose right calls can hide wrong ones, takes up to four times ten halvings" {
+  tally = questions(Shape { start: (30, 30), steps: edit_distance, rule: :minimum })
+  expect tally.faults == 315 and tally.median <= 20 and tally.most <= 40
+}
