@@ -177,6 +177,7 @@ fn Session.doubt(self, number: Size) -> Doubt<V> {
 // The claims above are written in these terms, which are never compiled.
 
 pub type Mark = search.Mark
+pub type Node<V: Key + Copy + Owned> = recording.Node<V>
 
 // What is known about a call, or none if it isn't in the recording.
 pub spec fn Session.mark(self, call: Call<V>) -> Mark? {
