@@ -32,14 +32,25 @@ pub data Doubt<V: Key + Copy + Owned> { wrong: Call<V>, unsettled: List<Call<V>>
 pub type Conclusion<V: Key + Copy + Owned> = blamed(Fault<V>) | undecided(Doubt<V>)
 pub type Step<V: Key + Copy + Owned> = ask(Call<V>) | done(Conclusion<V>)
 
-// One search for one fault. A call's number in `search` is its position in `runs`.
-pub type Session<V: Key + Copy + Owned> { runs: Map<Call<V>, recording.Run>, search: Search }
-  claim @runs.size == @search.marks.size
-  claim every number in 0..@runs.size { @runs.value_at(number).callees == @search.callees[number] }
+// One search for one fault. A call's number in `search` is its position in `tree.runs`.
+pub type Session<V: Key + Copy + Owned> { tree: recording.Tree<V>, search: Search }
+  claim @tree.runs.size == @search.marks.size and @tree.root == @search.root
+  claim every number in 0..@tree.runs.size {
+    @tree.runs.value_at(number).callees == @search.callees[number]
+  }
+  claim every method { identical(@tree, old @tree) }
 
 // Starts a search on a recording whose outermost call returned a wrong result. `trusted` names the
 // functions that aren't to be asked about. The calls that those make still are.
 pub fn Session.new(take recorded: Recording<V>, trusted: [Text] = []) -> Session<V> fails NotATree {
+  claim succeeds == (old recorded).is_one_tree()
+  claim if succeeds { result.nodes() == (old recorded).nodes }
+  claim every call: Call<V> {
+    if succeeds {
+      (result.mark(call) is not none) == any node in result.nodes() { node.call == call }
+    }
+  }
+
   claim every call: Call<V> {
     if succeeds and result.mark(call) is some(mark) {
       if result.is_outermost(call) {
@@ -56,7 +67,7 @@ pub fn Session.new(take recorded: Recording<V>, trusted: [Text] = []) -> Session
   trusted_names = Set.of(trusted)
   is_trusted = tree.runs.map((call, _) => trusted_names.has(call.function))
   callees = tree.runs.map((_, run) => run.callees)
-  Session { runs: tree.runs, search: Search(callees, is_trusted, tree.root) }
+  Session { search: Search(callees, is_trusted, tree.root), tree }
 }
 
 // Returns the question to answer now, or the conclusion if there's none left. It changes nothing,
@@ -75,6 +86,19 @@ pub fn Session.next(self) -> Step<V> {
     every call: Call<V> { @is_suspect(call) == (call == fault.call) }
   }
 
+  claim if result is :done(:blamed(fault)) {
+    @is_first_run(fault.call, fault.position) and every callee: Call<V> {
+      fault.direct_calls.has(callee) == @is_direct_call(fault.call, callee)
+    }
+  }
+
+  // A doubt names every suspect, and nothing else.
+  claim if result is :done(:undecided(doubt)) {
+    @mark(doubt.wrong) == :answered(:no) and every call: Call<V> {
+      @is_suspect(call) == (call == doubt.wrong or doubt.unsettled.has(call))
+    }
+  }
+
   claim if result is :done(:undecided(doubt)) {
     not doubt.unsettled.is_empty() and every call in doubt.unsettled {
       @mark(call) == :answered(:unsure) or @mark(call) == :withdrawn
@@ -82,7 +106,7 @@ pub fn Session.next(self) -> Step<V> {
   }
 
   match @search.next() {
-    :ask(number) => :ask(@runs.key_at(number))
+    :ask(number) => :ask(@tree.runs.key_at(number))
     :blame(number) => :done(:blamed(@fault(number)))
     :undecided(number) => :done(:undecided(@doubt(number)))
   }
@@ -107,7 +131,7 @@ pub fn Session.answer(edit self, call: Call<V>, answer: Answer) fails Refusal {
     }
   }
 
-  @search.answer(@runs.position(call) else fail :not_recorded, answer)
+  @search.answer(@tree.runs.position(call) else fail :not_recorded, answer)
 }
 
 // Takes back an answer, however old, and leaves the suspects as they'd be if it had never been
@@ -129,7 +153,7 @@ pub fn Session.withdraw(edit self, call: Call<V>) fails Refusal {
     }
   }
 
-  @search.withdraw(@runs.position(call) else fail :not_recorded)
+  @search.withdraw(@tree.runs.position(call) else fail :not_recorded)
 }
 
 // Puts each question to `judge`, until there are none left. If `judge` fails, the answers so far
@@ -161,17 +185,21 @@ pub fn Session.suspects(self) -> List<Call<V>> {
 }
 
 fn Session.calls(self, numbers: [Size]) -> List<Call<V>> {
-  numbers.map(number => copy @runs.key_at(number))
+  numbers.map(number => copy @tree.runs.key_at(number))
 }
 
 fn Session.fault(self, number: Size) -> Fault<V> {
-  run = @runs.value_at(number)
-  Fault { call: @runs.key_at(number), position: run.position, direct_calls: @calls(run.callees) }
+  run = @tree.runs.value_at(number)
+  Fault {
+    call: @tree.runs.key_at(number),
+    position: run.position,
+    direct_calls: @calls(run.callees),
+  }
 }
 
 fn Session.doubt(self, number: Size) -> Doubt<V> {
   unsettled = @search.suspects().filter(suspect => suspect != number)
-  Doubt { wrong: @runs.key_at(number), unsettled: @calls(unsettled) }
+  Doubt { wrong: @tree.runs.key_at(number), unsettled: @calls(unsettled) }
 }
 
 // The claims above are written in these terms, which are never compiled.
@@ -181,25 +209,36 @@ pub type Node<V: Key + Copy + Owned> = recording.Node<V>
 
 // What is known about a call, or none if it isn't in the recording.
 pub spec fn Session.mark(self, call: Call<V>) -> Mark? {
-  @search.marks.get(try @runs.position(call))
+  @search.marks.get(try @tree.runs.position(call))
 }
 
 pub spec fn Session.is_suspect(self, call: Call<V>) -> Bool {
-  @runs.position(call) is some(number) and search.is_suspect(@search.callees, @search.marks, number)
+  @tree.runs.position(call) is some(number)
+    and search.is_suspect(@search.callees, @search.marks, number)
 }
 
 // Whether `call` would be a suspect, if `answered` had never been answered for.
 pub spec fn Session.is_suspect_without(self, answered: Call<V>, call: Call<V>) -> Bool {
-  @runs.position(answered) is some(skipped)
-    and @runs.position(call) is some(number)
+  @tree.runs.position(answered) is some(skipped)
+    and @tree.runs.position(call) is some(number)
     and search.is_suspect(@search.callees, @search.marks.with_item_at(skipped, :unasked), number)
+}
+
+// The whole recorded tree, in the order that its calls returned.
+pub spec fn Session.nodes(self) -> [Node<V>] { @tree.nodes }
+
+// Whether the first run of `call` to return is the one at `position`.
+pub spec fn Session.is_first_run(self, call: Call<V>, position: Size) -> Bool {
+  recording.is_first_run(call, position, @nodes())
 }
 
 // Whether the first run of `caller` made the call `callee`.
 pub spec fn Session.is_direct_call(self, caller: Call<V>, callee: Call<V>) -> Bool {
-  @runs.get(caller) is some(run) and any number in run.callees { @runs.position(callee) == number }
+  any node in @nodes() {
+    node.call == callee and node.caller is some(position) and @is_first_run(caller, position)
+  }
 }
 
 pub spec fn Session.is_outermost(self, call: Call<V>) -> Bool {
-  @runs.position(call) == @search.root
+  any node in @nodes() { node.call == call and node.caller is none }
 }
