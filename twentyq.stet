@@ -8,6 +8,8 @@ pub module
 import ./recording
 import ./search { Search }
 
+part proofs/twentyq
+
 pub type Call<V: Key + Copy + Owned> = recording.Call<V>
 pub type Recording<V: Key + Copy + Owned> = recording.Recording<V>
 pub type NotATree = recording.NotATree
@@ -131,6 +133,15 @@ pub fn Session.answer(edit self, call: Call<V>, answer: Answer) fails Refusal {
     }
   }
 
+  // An answer never adds a suspect. An unsure one removes none, and nor does one that's refused.
+  claim every other: Call<V> {
+    if @is_suspect(other) { (old self).is_suspect(other) }
+  }
+
+  claim every other: Call<V> {
+    if fails or answer == :unsure { @is_suspect(other) == (old self).is_suspect(other) }
+  }
+
   @search.answer(@tree.runs.position(call) else fail :not_recorded, answer)
 }
 
@@ -151,6 +162,10 @@ pub fn Session.withdraw(edit self, call: Call<V>) fails Refusal {
     if succeeds {
       @is_suspect(other) == (old self).is_suspect_without(call, other)
     }
+  }
+
+  claim every other: Call<V> {
+    if fails { @is_suspect(other) == (old self).is_suspect(other) }
   }
 
   @search.withdraw(@tree.runs.position(call) else fail :not_recorded)
@@ -241,4 +256,34 @@ pub spec fn Session.is_direct_call(self, caller: Call<V>, callee: Call<V>) -> Bo
 
 pub spec fn Session.is_outermost(self, call: Call<V>) -> Bool {
   any node in @nodes() { node.call == call and node.caller is none }
+}
+
+// `right` has the calls whose results are really right. The answers agree with it, and a trusted
+// call is right if its own calls are.
+pub spec fn Session.is_truthful(self, right: Set<Call<V>>) -> Bool {
+  every call: Call<V> {
+    match @mark(call) else :unasked {
+      :answered(:yes) => right.has(call)
+      :answered(:no) => not right.has(call)
+      :trusted => right.has(call)
+        or any callee: Call<V> { @is_direct_call(call, callee) and not right.has(callee) }
+      :answered(:unsure) | :unasked | :withdrawn => true
+    }
+  }
+}
+
+// No call is blamed for passing on another's mistake.
+pub proof fn blame_is_deserved<V: Key + Copy + Owned>(
+  session: Session<V>,
+  right: Set<Call<V>>,
+  fault: Fault<V>,
+) {
+  require session.is_truthful(right), session.next() == :done(:blamed(fault))
+  claim not right.has(fault.call) and every callee in fault.direct_calls { right.has(callee) }
+
+  is_right = session.tree.runs.keys().map(call => right.has(call))
+  truth_by_number(session, right, is_right)
+  if session.search.next() is :blame(number) {
+    search.blame_is_deserved(session.search, is_right, number)
+  }
 }

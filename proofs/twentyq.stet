@@ -1,0 +1,19 @@
+part of twentyq
+
+// True answers about calls are true answers about their numbers.
+proof fn truth_by_number<V: Key + Copy + Owned>(
+  session: Session<V>,
+  right: Set<Call<V>>,
+  is_right: [Bool],
+) {
+  require session.is_truthful(right), is_right.size == session.tree.runs.size
+  require every number in 0..is_right.size {
+    is_right[number] == right.has(session.tree.runs.key_at(number))
+  }
+
+  claim search.is_truthful(session.search, is_right)
+
+  prove every number in 0..is_right.size {
+    session.mark(session.tree.runs.key_at(number)) == session.search.marks[number]
+  }
+}
