@@ -179,17 +179,65 @@ pub fn Session.run<V: Key + Copy + Owned, E>(
 ) -> Conclusion<V> fails E {
   claim if succeeds { @next() == :done(result) }
 
+  // Earlier answers stand, and no suspect is added.
+  claim every call: Call<V> {
+    (old self).mark(call) == :unasked or @mark(call) == (old self).mark(call)
+  }
+
+  claim every call: Call<V> {
+    if @is_suspect(call) { (old self).is_suspect(call) }
+  }
+
+  // The judge gets only suspects that were never answered for, and none of them twice.
+  claim before consult<V>(call, _) {
+    (old self).mark(call) == :unasked
+      and (old self).is_suspect(call)
+      and consult<V>(call) never called
+  }
+
+  // Each of the judge's answers is kept, and nothing else is.
+  claim every consult<V>(call, _) returned answer { @mark(call) == :answered(answer) }
+  claim every call: Call<V> {
+    @mark(call) == (old self).mark(call) or consult<V>(call) returned _
+  }
+
+  claim fails == (consult<V> failed)
+  claim every consult<V>(call, _) failed { @next() == :ask(call) }
+
   loop {
     decreases @search.marks.count(mark => mark == :unasked)
+    invariant every call: Call<V> {
+      (old self).mark(call) == :unasked or @mark(call) == (old self).mark(call)
+    }
+
+    invariant every call: Call<V> {
+      if @is_suspect(call) { (old self).is_suspect(call) }
+    }
+
+    invariant every consult<V>(call, _) returned answer { @mark(call) == :answered(answer) }
+    invariant every call: Call<V> {
+      @mark(call) == (old self).mark(call) or consult<V>(call) returned _
+    }
+
+    invariant consult<V> never failed
 
     match @next() {
       :ask(call) => {
-        answer = judge(call)
-        @answer(call, answer) catch _ { panic("a question is always about an unanswered suspect") }
+        answer = consult(call, judge)
+        @answer(call, answer) catch _ {
+          prove false  // So the panic is never reached.
+          panic("a question is always about an unanswered suspect")
+        }
       }
       :done(conclusion) => return conclusion
     }
   }
+}
+
+// A claim can't name the calls of a closure, so `run` has to reach its judge only through this.
+fn consult<V: Key + Copy + Owned, E>(call: Call<V>, judge: fn(Call<V>) -> Answer fails E) -> Answer
+    fails E {
+  judge(call)
 }
 
 // The calls that could still be blamed, each listed once, in the order that they first returned.

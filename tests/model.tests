@@ -73,8 +73,38 @@ fn Model.suspects(self) -> Set<Call<Int>> {
   suspects
 }
 
-// A number picks one of the tree's calls, or one of the answers.
-type Action = reply(Answer) | volunteer(u8, Answer) | withdraw(u8)
+fn Model.in_return_order(self, calls: Set<Call<Int>>) -> List<Call<Int>> {
+  Set.of(@return_order.map(at => @nodes[at].call)).keys().filter(call => calls.has(call))
+}
+
+// A number picks one of the tree's calls, or one of the answers. A run's judge fails when it has
+// used up its replies.
+type Action = reply(Answer) | volunteer(u8, Answer) | withdraw(u8) | run(Replies)
+type Replies = List<Answer> where it.size <= 4
+
+data Tired { call: Call<Int> }
+
+fn check_run(
+  edit session: Session<Int>,
+  edit model: Model,
+  edit asked: Set<Call<Int>>,
+  replies: [Answer],
+) {
+  var used = 0
+  conclusion = session.run(call => {
+    expect not asked.has(call) and model.suspects().has(call) and not model.is_wrong(call)
+    answer = replies.get(used) else fail Tired { call }
+    used += 1
+    model.answers[call] = answer
+    asked.add(call)
+    answer
+  }) catch tired {
+    expect session.next() == :ask(tired.call)
+    return
+  }
+
+  expect session.next() == :done(conclusion)
+}
 
 test "a session keeps the rules, whatever is answered or withdrawn" (
   first: Start,
@@ -109,9 +139,10 @@ test "a session keeps the rules, whatever is answered or withdrawn" (
         model.answers.swap_remove(call)
         expect Set.of(session.suspects()).has_all(before)
       }
+      :run(replies) => check_run(edit session, edit model, edit asked, replies)
     }
 
-    expect Set.of(session.suspects()) == model.suspects()
+    expect session.suspects() == model.in_return_order(model.suspects())
     check_conclusion(session, model, asked)
   }
 }
@@ -123,12 +154,12 @@ fn check_conclusion(session: Session<Int>, model: Model, asked: Set<Call<Int>>) 
       node = model.nodes[fault.position]
       direct_calls = node.children.map(child => model.nodes[child].call)
       expect node.call == fault.call and model.is_wrong(fault.call)
-      expect Set.of(fault.direct_calls) == Set.of(direct_calls)
+      expect fault.direct_calls == Set.of(direct_calls).keys()
       expect direct_calls.all(call => model.is_trusted(call) or model.answers.get(call) == :yes)
     }
     :done(:undecided(doubt)) => {
       expect model.is_wrong(doubt.wrong) and not doubt.unsettled.is_empty()
-      expect Set.of(doubt.unsettled + [doubt.wrong]) == model.suspects()
+      expect doubt.unsettled + [doubt.wrong] == model.in_return_order(model.suspects())
       expect doubt.unsettled.all(call => asked.has(call) and not model.is_wrong(call))
     }
   }
