@@ -1,16 +1,22 @@
 // Laws about several calls to a session. Nothing imports this file, which is only here to be
 // proved.
-import ./twentyq { Answer, Call, Conclusion, Session }
+import ./twentyq { Answer, Call, Fault, Recording, Session }
 
-pub type Action = reply(Answer) | volunteer(Call<Text>, Answer) | withdraw(Call<Text>)
+pub type Action<V: Key + Copy + Owned> =
+  | reply(Answer)
+  | volunteer(Call<V>, Answer)
+  | withdraw(Call<V>)
 
 // Takes any actions at all, and returns the questions that were put.
-pub fn questions_asked(edit session: Session<Text>, actions: [Action]) -> List<Call<Text>> {
+pub fn questions_asked<V: Key + Copy + Owned>(
+  edit session: Session<V>,
+  actions: [Action<V>],
+) -> List<Call<V>> {
   claim every later in 0..result.size {
     every earlier in 0..later { result[earlier] != result[later] }
   }
 
-  var asked = List<Call<Text>>()
+  var asked = List<Call<V>>()
   for action in actions {
     invariant every call in asked { session.mark(call) != :unasked }
 
@@ -31,21 +37,140 @@ pub fn questions_asked(edit session: Session<Text>, actions: [Action]) -> List<C
 }
 
 // An answer that's accepted can be withdrawn, and that leaves the suspects as they were.
-pub fn answer_and_withdraw(edit session: Session<Text>, call: Call<Text>, answer: Answer) {
+pub fn answer_and_withdraw<V: Key + Copy + Owned>(
+  edit session: Session<V>,
+  call: Call<V>,
+  answer: Answer,
+) {
   claim succeeds
-  claim every other: Call<Text> { session.is_suspect(other) == (old session).is_suspect(other) }
+  claim every other: Call<V> { session.is_suspect(other) == (old session).is_suspect(other) }
 
   session.answer(call, answer) catch _ { return }
   session.withdraw(call)
 }
 
-// A run ends, as long as its judge answers. This judge stands for any, since `answers` can be
-// anything.
-pub fn run_to_the_end(
-  edit session: Session<Text>,
-  answers: Map<Call<Text>, Answer>,
-) -> Conclusion<Text> {
-  claim terminates
+pub data Tired {}
 
-  session.run(call => answers.get(call) else :unsure)
+// Returns the calls that a run gave its judge, as the judge saw them. This judge stands for any,
+// since `replies` can be anything, and it fails when they're used up.
+pub fn calls_judged<V: Key + Copy + Owned>(
+  edit session: Session<V>,
+  replies: [Answer],
+) -> List<Call<V>> {
+  claim terminates
+  claim every later in 0..result.size {
+    every earlier in 0..later { result[earlier] != result[later] }
+  }
+
+  claim every at, call in result {
+    (old session).mark(call) == :unasked
+      and (at >= replies.size or session.mark(call) == :answered(replies[at]))
+  }
+
+  claim result.size > replies.size or session.next() is :done(_)
+
+  var judged = List<Call<V>>()
+  _ = session.run(call => {
+    invariant judged.size <= replies.size
+    invariant every later in 0..judged.size {
+      every earlier in 0..later { judged[earlier] != judged[later] }
+    }
+
+    invariant every at, seen in judged {
+      (old session).mark(seen) == :unasked and session.mark(seen) == :answered(replies[at])
+    }
+
+    judged.push(call)
+    replies.get(judged.size - 1) else fail Tired {}
+  }) catch _ {}
+
+  judged
 }
+
+// From a recording to the blame. `right` has the calls whose results are really right. A judge who
+// knows them always gets a recorded call blamed, which is wrong although its own calls are right.
+pub fn find_fault<V: Key + Copy + Owned>(
+  recording: Recording<V>,
+  trusted: [Text],
+  right: Set<Call<V>>,
+) -> Fault<V>? {
+  spec nodes = recording.nodes
+  spec is_outermost_wrong = every node in nodes {
+    node.caller is not none or not right.has(node.call)
+  }
+
+  spec is_trust_deserved = every node in nodes {
+    if trusted.has(node.call.function) and not right.has(node.call) {
+      any callee in nodes {
+        callee.caller == node.position and not right.has(callee.call)
+      }
+    }
+  }
+
+  claim terminates
+  claim (result is not none) == recording.is_one_tree()
+  claim if result is some(fault) {
+    any node in nodes { node.call == fault.call and node.position == fault.position }
+  }
+
+  claim if is_outermost_wrong and is_trust_deserved and result is some(fault) {
+    not right.has(fault.call) and every node in nodes {
+      if node.caller == fault.position { right.has(node.call) }
+    }
+  }
+
+  var session = Session(recording, trusted) catch _ { return none }
+  conclusion = session.run(call => {
+    invariant every other: Call<V> {
+      session.mark(other) != :withdrawn and session.mark(other) != :answered(:unsure)
+    }
+
+    invariant if is_outermost_wrong and is_trust_deserved { session.is_truthful(right) }
+
+    if right.has(call) { :yes } else { :no }
+  })
+
+  prove if conclusion is :undecided(doubt) { session.mark(doubt.unsettled[0]) == :withdrawn }
+  :blamed(fault) = conclusion else return none
+
+  prove if is_outermost_wrong and is_trust_deserved {
+    not right.has(fault.call) and every callee in fault.direct_calls { right.has(callee) }
+  } by {
+    twentyq.blame_is_deserved(session, right, fault)
+  }
+
+  fault
+}
+
+pub data Inputs<V: Key + Copy + Owned> {
+  recording: Recording<V>?,
+  trusted: List<Text>,
+  right: Set<Call<V>>,
+  call: Call<V>,
+  answer: Answer,
+  actions: List<Action<V>>,
+  replies: List<Answer>,
+}
+
+// Generic code is proved only for the types that it's called with. So this makes every public call,
+// and calls every law above. Add any new one here.
+fn use_everything<V: Key + Copy + Owned>(inputs: Inputs<V>) {
+  var recording = copy inputs.recording else Recording<V>.new()
+  recording.enter(inputs.call.function, inputs.call.arguments)
+  recording.leave(inputs.call.result)
+  _ = find_fault(recording, inputs.trusted, inputs.right)
+
+  var session = Session(recording, inputs.trusted)
+  _ = session.suspects()
+  _ = questions_asked(edit session, inputs.actions)
+  _ = calls_judged(edit session, inputs.replies)
+  answer_and_withdraw(edit session, inputs.call, inputs.answer)
+}
+
+// This stands for a variant of the user's own.
+pub type Value = nothing | number(Int) | word(Text)
+
+pub fn for_ints(inputs: Inputs<Int>) { use_everything(inputs) }
+pub fn for_texts(inputs: Inputs<Text>) { use_everything(inputs) }
+pub fn for_lists(inputs: Inputs<List<Int>>) { use_everything(inputs) }
+pub fn for_variants(inputs: Inputs<Value>) { use_everything(inputs) }
