@@ -71,7 +71,9 @@ pub fn calls_judged<V: Key + Copy + Owned>(
 
   var judged = List<Call<V>>()
   _ = session.run(call => {
-    invariant judged.size <= replies.size
+    invariant judged.size <= replies.size  // The judge hasn't failed yet.
+
+    // The prover can find this by itself, but only by a long search.
     invariant every later in 0..judged.size {
       every earlier in 0..later { judged[earlier] != judged[later] }
     }
@@ -130,6 +132,7 @@ pub fn find_fault<V: Key + Copy + Owned>(
     if right.has(call) { :yes } else { :no }
   })
 
+  // A doubt needs a call that's unsure or withdrawn, and there is none.
   prove if conclusion is :undecided(doubt) { session.mark(doubt.unsettled[0]) == :withdrawn }
   :blamed(fault) = conclusion else return none
 

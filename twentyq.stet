@@ -206,9 +206,6 @@ pub fn Session.run<V: Key + Copy + Owned, E>(
 
   loop {
     decreases @search.marks.count(mark => mark == :unasked)
-    invariant every call: Call<V> {
-      (old self).mark(call) == :unasked or @mark(call) == (old self).mark(call)
-    }
 
     invariant every call: Call<V> {
       if @is_suspect(call) { (old self).is_suspect(call) }

@@ -12,8 +12,4 @@ proof fn truth_by_number<V: Key + Copy + Owned>(
   }
 
   claim search.is_truthful(session.search, is_right)
-
-  prove every number in 0..is_right.size {
-    session.mark(session.tree.runs.key_at(number)) == session.search.marks[number]
-  }
 }
