@@ -1,6 +1,17 @@
-// Laws about several calls to a session. Nothing imports this file, which is only here to be
+// Laws about several calls to the package. Nothing imports this file, which is only here to be
 // proved.
 import ./twentyq { Answer, Call, Fault, Recording, Session }
+
+// `leave` can have no claim of its own, so this shows that it records the result that it's given.
+pub fn enter_and_leave<V: Key + Copy + Owned>(edit recording: Recording<V>, call: Call<V>) {
+  claim succeeds and recording.nodes.size == (old recording).nodes.size + 1
+  claim recording.nodes.last() is some(node)
+    and node.call == call
+    and node.position == (old recording).size
+
+  recording.enter(call.function, call.arguments)
+  recording.leave(call.result)
+}
 
 pub type Action<V: Key + Copy + Owned> =
   | reply(Answer)
@@ -159,8 +170,7 @@ pub data Inputs<V: Key + Copy + Owned> {
 // and calls every law above. Add any new one here.
 fn use_everything<V: Key + Copy + Owned>(inputs: Inputs<V>) {
   var recording = copy inputs.recording else Recording<V>.new()
-  recording.enter(inputs.call.function, inputs.call.arguments)
-  recording.leave(inputs.call.result)
+  enter_and_leave(edit recording, inputs.call)
   _ = find_fault(recording, inputs.trusted, inputs.right)
 
   var session = Session(recording, inputs.trusted)
