@@ -9,6 +9,10 @@
   blamed. To trust a whole library, she names its helpers too.
 - **Does withdrawing an answer restore a suspect that another answer also clears?** No. The suspects
   become what they'd be if she had never given the withdrawn answer.
+- **Does a yes clear a shared call that another suspect also made?** No, since a right result can
+  hide a wrong one. So where calls are shared, there may be no question that halves the suspects.
+  Questions then halve the likely ones, as "Other rules" says. That takes far fewer questions on
+  cached tables, but more on a narrow recursion whose right calls often hide the fault.
 
 ## Rules that must always hold
 1. A call is blamed only when it's known to be wrong, and all its direct calls are confirmed or
@@ -22,6 +26,8 @@
    "Unsure" clears nothing.
 6. Each question splits the suspects as near to half as the tree allows. Where calls repeat, that's
    by estimate.
+7. A run keeps just the answers that my judge gave, and my earlier answers stand.
+8. A fault's position and direct calls are the ones that I recorded. A doubt names every suspect.
 
 ## Other rules
 - The outermost call is wrong by assumption. That can't be withdrawn, and it's the one call that

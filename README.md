@@ -82,25 +82,45 @@ The tests' cached 30 by 30 edit distance takes about 20, and up to 40. A fault t
 one is hidden more often, and can take about 160.
 
 ## What's proved
-- A call is blamed only when it's known to be wrong, and each of its direct calls is confirmed or
-  trusted.
-- If the answers are true, and a trusted call is right whenever its own calls are, then the blamed
-  call is really wrong, and its direct calls are really right.
+All of this is proved of Recording and Session. A call that repeats stands for the first of its runs
+to return, so its direct calls are that run's.
+
+- A session starts for every recording that's one whole tree, and for no other. It knows every call
+  that you recorded, and all of each one's direct calls.
+- A call is blamed only when it's known to be wrong, and each of its recorded direct calls is
+  confirmed or trusted.
+- If the answers are true, the outermost call is really wrong, and a trusted call is right whenever
+  its own calls are, then the blamed call is really wrong, and its direct calls are really right.
+- A fault has the position and just the direct calls that you recorded. A doubt's `wrong` is known
+  to be wrong, and its `unsettled` are just the other suspects, each unsure or withdrawn.
 - Once a question is answered, it's never asked again, whatever is answered or withdrawn later.
   Only suspects are asked about, and never a function that you trust.
 - Any answer can be withdrawn. That loses no suspect, and leaves the suspects as they'd be if it had
   never been given.
-- An answer never adds a suspect, and an unsure one removes none.
-- A run ends if its judge keeps answering. It's undecided only if some answer is unsure or withdrawn.
+- An answer never adds a suspect, and an unsure one removes none. A refusal changes no answer and no
+  suspect.
+- A run never gives its judge the same call twice, or one that was answered before. It keeps each
+  answer as the judge gave it, and changes no other. That holds if the judge fails too, and the
+  question that it failed on is then the next one.
+- A run ends if its judge does. It's undecided only if some answer is unsure or withdrawn, so on a
+  new session, a judge who always says yes or no gets a call blamed.
 
-The proofs start from the session's table of different calls and their direct calls. The search is
-proved on numbered calls, whatever their values are. Session, which translates to and from those
-numbers, is proved in full for values that are lists of Ints, and in part for Ints and Texts.
+### Where the proofs stop
+- Stet proves generic code one type at a time. Every claim is proved for four types of values: Int,
+  Text, `List<Int>` and a variant that holds an Int or a Text. Other types run the same code, with no
+  proof of their own. To add one, add a line at the end of proved.stet.
+- `run` is proved for the judges in this package. One of those gives any series of answers, and can
+  fail at any question.
+- The proofs are about calls that return or fail. They don't rule out a panic.
 
 ## What's only tested
-- That the table matches what you recorded, and that a fault's position and list of direct calls
-  are right. Generated trees are compared with a slow model.
-- That questions halve the search. Where no call repeats, tests find no question that would split
-  the suspects more evenly. Where calls repeat, the split is an estimate.
-
-That each call is numbered after its direct calls is checked whenever a session starts.
+- That questions halve the search. Where no call repeats, tests on generated trees find no question
+  that would split the suspects more evenly.
+- Where calls repeat, the split is an estimate, and tests limit the number of questions. They put
+  the fault in every call of a Fibonacci ladder, a change-making table, a 30 by 30 grid and an edit
+  distance, and in 408 calls of a 100 by 100 grid. A judge whose every yes hides the fault gets at
+  most 76 questions on a ladder of 4,096 calls. The times above, and the figure of 160, were only
+  measured.
+- That suspects, direct calls and unsettled calls are listed in order, and once each. Generated
+  trees are compared with a slow model.
+- Which reason a refusal gives, and how a call is printed.
