@@ -79,7 +79,7 @@ a question takes time in proportion to the number of different calls.
 
 Shared calls take more questions if a right call can hide a wrong one, as when it takes a minimum.
 The tests' cached 30 by 30 edit distance takes about 20, and up to 40. A fault that's only off by
-one is hidden more often, and can take about 160.
+one is hidden more often, and can take over 100.
 
 ## What's proved
 All of this is proved of Recording and Session. A call that repeats stands for the first of its runs
@@ -107,8 +107,8 @@ to return, so its direct calls are that run's.
 
 ### Where the proofs stop
 - Stet proves generic code one type at a time. Every claim is proved for four types of values: Int,
-  Text, `List<Int>` and a variant that holds an Int or a Text. Other types run the same code, with no
-  proof of their own. To add one, add a line at the end of proved.stet.
+  Text, `List<Int>` and a variant that holds an Int or a Text. Other types run the same code, with
+  no proof of their own. To add one, add a line at the end of proved.stet.
 - `run` is proved for the judges in this package. One of those gives any series of answers, and can
   fail at any question.
 - The proofs are about calls that return or fail. They don't rule out a panic.
@@ -119,8 +119,8 @@ to return, so its direct calls are that run's.
 - Where calls repeat, the split is an estimate, and tests limit the number of questions. They put
   the fault in every call of a Fibonacci ladder, a change-making table, a 30 by 30 grid and an edit
   distance, and in 408 calls of a 100 by 100 grid. A judge whose every yes hides the fault gets at
-  most 76 questions on a ladder of 4,096 calls. The times above, and the figure of 160, were only
-  measured.
+  most 76 questions on a ladder of 4,096 calls. The times above, and the count for a fault that's
+  off by one, were only measured.
 - That suspects, direct calls and unsettled calls are listed in order, and once each. Generated
   trees are compared with a slow model.
 - Which reason a refusal gives, and how a call is printed.
