@@ -9,7 +9,9 @@ type Cell = (Int, Int)
 type Rule = sum | minimum
 
 // The call for a cell makes one for the cell that's each of `steps` back, until it meets an edge.
-data Shape { start: Cell, steps: List<Cell>, rule: Rule }
+// With `is_shown`, a report first shows each cell in turn, which fills the cache from the bottom
+// up.
+data Shape { start: Cell, steps: List<Cell>, rule: Rule, is_shown: Bool = false }
 data Computation { recording: Recording<Int>, cache: Map<Cell, Int>, fault: Cell? }
 
 fn Computation.solve(edit self, shape: Shape, cell: Cell) -> Int {
@@ -37,9 +39,25 @@ fn Computation.solve(edit self, shape: Shape, cell: Cell) -> Int {
   @cache[cell]
 }
 
+fn Computation.show(edit self, shape: Shape, cell: Cell) {
+  @recording.enter("show", [cell.0, cell.1])
+  value = @solve(shape, cell)
+  @recording.leave(value)
+}
+
+fn Computation.report(edit self, shape: Shape) {
+  @recording.enter("report", [])
+  for x in 1..=shape.start.0 {
+    for y in 1..=shape.start.1 { @show(shape, (x, y)) }
+  }
+
+  value = @solve(shape, shape.start)
+  @recording.leave(value)
+}
+
 fn compute(shape: Shape, fault: Cell?) -> Computation {
   var computation = Computation { recording: Recording<Int>.new(), cache: Map(), fault }
-  _ = computation.solve(shape, shape.start)
+  if shape.is_shown { computation.report(shape) } else { _ = computation.solve(shape, shape.start) }
   computation
 }
 
@@ -59,7 +77,9 @@ fn questions(shape: Shape) -> Tally {
       if call.result == right[cell_of(call)] { :yes } else { :no }
     })
 
-    expect conclusion is :blamed(found) and cell_of(found.call) == fault
+    expect conclusion is :blamed(found)
+      and found.call.function == "solve"
+      and cell_of(found.call) == fault
     counts.push(count)
   }
 
@@ -87,4 +107,10 @@ test "making change for 500 takes nine halvings, and a question for each coin" {
 test "edit distance, whose right calls can hide wrong ones, takes up to four times ten halvings" {
   tally = questions(Shape { start: (30, 30), steps: edit_distance, rule: :minimum })
   expect tally.faults == 315 and tally.median <= 20 and tally.most <= 40
+}
+
+test "a recursion of 500 calls is still halved when a loop shows each of its results" {
+  tally = questions(Shape { start: (500, 1), steps: [(1, 0)], rule: :sum, is_shown: true })
+  expect tally.faults == 501
+  expect tally.most <= 10 + 1
 }
