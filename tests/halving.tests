@@ -9,9 +9,13 @@ type Cell = (Int, Int)
 type Rule = sum | minimum
 
 // The call for a cell makes one for the cell that's each of `steps` back, until it meets an edge.
-// With `is_shown`, a report first shows each cell in turn, which fills the cache from the bottom
-// up.
-data Shape { start: Cell, steps: List<Cell>, rule: Rule, is_shown: Bool = false }
+// With any `readers`, the outermost call is a report, which runs them before it solves `start`.
+data Shape { start: Cell, steps: List<Cell>, rule: Rule, readers: List<Reader> = [] }
+
+// A loop that shows every `stride`th cell. It reaches each one through `depth` calls of its own.
+data Reader { stride: Few = 1, depth: Few = 1, is_backward: Bool = false }
+type Few = Int where 1 <= it <= 3
+
 data Computation { recording: Recording<Int>, cache: Map<Cell, Int>, fault: Cell? }
 
 fn Computation.solve(edit self, shape: Shape, cell: Cell) -> Int {
@@ -39,25 +43,36 @@ fn Computation.solve(edit self, shape: Shape, cell: Cell) -> Int {
   @cache[cell]
 }
 
-fn Computation.show(edit self, shape: Shape, cell: Cell) {
-  @recording.enter("show", [cell.0, cell.1])
-  value = @solve(shape, cell)
-  @recording.leave(value)
+fn Computation.read(edit self, shape: Shape, number: Int, reader: Reader) {
+  var cells = List<Cell>()
+  for x in 1..=shape.start.0 {
+    for y in 1..=shape.start.1 { cells.push((x, y)) }
+  }
+
+  if reader.is_backward { cells.reverse() }
+  for at, (x, y) in cells {
+    if at % reader.stride != 0 { continue }
+    for level in 0..reader.depth { @recording.enter("show", [x, y, number, level]) }
+    value = @solve(shape, (x, y))
+    for _ in 0..reader.depth { @recording.leave(value) }
+  }
 }
 
 fn Computation.report(edit self, shape: Shape) {
   @recording.enter("report", [])
-  for x in 1..=shape.start.0 {
-    for y in 1..=shape.start.1 { @show(shape, (x, y)) }
-  }
-
+  for number, reader in shape.readers { @read(shape, number, reader) }
   value = @solve(shape, shape.start)
   @recording.leave(value)
 }
 
 fn compute(shape: Shape, fault: Cell?) -> Computation {
   var computation = Computation { recording: Recording<Int>.new(), cache: Map(), fault }
-  if shape.is_shown { computation.report(shape) } else { _ = computation.solve(shape, shape.start) }
+  if shape.readers.is_empty() {
+    _ = computation.solve(shape, shape.start)
+  } else {
+    computation.report(shape)
+  }
+
   computation
 }
 
@@ -110,7 +125,27 @@ test "edit distance, whose right calls can hide wrong ones, takes up to four tim
 }
 
 test "a recursion of 500 calls is still halved when a loop shows each of its results" {
-  tally = questions(Shape { start: (500, 1), steps: [(1, 0)], rule: :sum, is_shown: true })
+  tally = questions(Shape { start: (500, 1), steps: [(1, 0)], rule: :sum, readers: [Reader {}] })
   expect tally.faults == 501
   expect tally.most <= 10 + 1
+}
+
+// Each of these has at most 64 cells.
+table Table | start: Cell | steps: List<Cell> {
+  chain     | (63, 1)     | [(1, 0)]
+  fibonacci | (63, 1)     | [(1, 0), (2, 0)]
+  change    | (63, 1)     | coins
+  paths     | (7, 7)      | grid
+  distance  | (7, 7)      | edit_distance
+}
+
+type Readers = List<Reader> where it.size <= 3
+
+test "whatever else reads a table, it takes a question to get in, six halvings, and the own calls" (
+  kind: Table,
+  readers: Readers,
+) {
+  tally = questions(Shape { start: kind.start, steps: kind.steps, rule: :sum, readers })
+  expect tally.faults >= 63
+  expect tally.most <= 1 + 6 + kind.steps.size
 }
