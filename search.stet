@@ -135,16 +135,30 @@ fn Search.probably_right(self, first: Size, lead: Size) -> List<Bool> {
   is_beneath
 }
 
+// Gives the length of the longest way from the lead down to each call that's in play.
+fn Search.depths(self, first: Size, lead: Size, in_play: [Bool]) -> List<Int> {
+  var depths = List.filled(in_play.size, 0)
+  for caller in reverse first..lead + 1 {
+    if not in_play[caller] { continue }
+    for callee in @callees[caller] { depths[callee] = max(depths[callee], depths[caller] + 1) }
+  }
+
+  depths
+}
+
 // Counts the suspects at or beneath each call. One that has several callers is counted under the
-// first to return, where its work was done. One that's probably right isn't counted at all, or a
-// yes would hardly narrow the search where calls are shared.
+// deepest, so that a recursion stays in one piece whatever else uses its results. A tie goes to the
+// first to return. One that's probably right isn't counted at all, or a yes would hardly narrow the
+// search where calls are shared.
 fn Search.weights(self, first: Size, lead: Size, in_play: [Bool]) -> List<Int> {
+  depths = @depths(first, lead, in_play)
   var weights = List.filled(in_play.size, 0), is_counted = @probably_right(first, lead)
   for caller in first..lead + 1 {
     if not in_play[caller] or is_counted[caller] { continue }
     var weight = if @marks[caller] == :trusted { 0 } else { 1 }
     for callee in @callees[caller] {
-      if not is_counted[callee] { weight += weights[callee] }
+      if is_counted[callee] or depths[callee] > depths[caller] + 1 { continue }
+      weight += weights[callee]
       is_counted[callee] = true
     }
 
