@@ -142,6 +142,20 @@ fn add_binary_tree(edit callees: List<List<Size>>, levels: Int) -> Size {
   callees.size - 1
 }
 
+// Each cell calls the one before it in its row, and in its column. Returns the last cell.
+fn add_grid(edit callees: List<List<Size>>, side: Size) -> Size {
+  for x in 0..side {
+    for y in 0..side {
+      var own = List<Size>()
+      if x > 0 { own.push(callees.size - side) }
+      if y > 0 { own.push(callees.size - 1) }
+      callees.push(own)
+    }
+  }
+
+  callees.size - 1
+}
+
 test "a chain of 256 calls takes 8 questions" { expect most_questions(ladder(256, 1)) == 8 }
 
 test "a binary tree of 255 calls takes at most two questions for each level below the root" {
@@ -152,6 +166,13 @@ test "a binary tree of 255 calls takes at most two questions for each level belo
 
 test "256 calls that share their callees, as Fibonacci's do, take two questions for each halving" {
   expect most_questions(ladder(256, 2)) <= 16
+}
+
+test "the last of 80 grids is still halved, after a yes for each of the others" {
+  var callees = List<List<Size>>(), grids = List<Size>()
+  for _ in 0..80 { grids.push(add_grid(edit callees, 20)) }
+  callees.push(grids)
+  expect questions_to_find(callees, grids[79] - 105) <= 80 + 9 + 2
 }
 
 test "trusted calls don't count toward a half" {

@@ -10,7 +10,14 @@ type Rule = sum | minimum
 
 // The call for a cell makes one for the cell that's each of `steps` back, until it meets an edge.
 // With any `readers`, the outermost call is a report, which runs them before it solves `start`.
-data Shape { start: Cell, steps: List<Cell>, rule: Rule, readers: List<Reader> = [] }
+// The faulty cell's value is too low by `error`.
+data Shape {
+  start: Cell,
+  steps: List<Cell>,
+  rule: Rule,
+  readers: List<Reader> = [],
+  error: Int = 3,
+}
 
 // A loop that shows every `stride`th cell. It reaches each one through `depth` calls of its own.
 data Reader { stride: Few = 1, depth: Few = 1, is_backward: Bool = false }
@@ -36,7 +43,7 @@ fn Computation.solve(edit self, shape: Shape, cell: Cell) -> Int {
       :minimum => parts.min() else (x + y)
     }
 
-    @cache[cell] = if @fault == cell { value - 3 } else { value }
+    @cache[cell] = if @fault == cell { value - shape.error } else { value }
   }
 
   @recording.leave(@cache[cell]) catch _ { panic("the call was entered") }
@@ -127,6 +134,12 @@ test "making change for 500 takes nine halvings, and a question for each coin" {
 test "edit distance, whose right calls can hide wrong ones, takes up to four times ten halvings" {
   tally = questions(Shape { start: (30, 30), steps: edit_distance, rule: :minimum })
   expect tally.faults == 315 and tally.median <= 20 and tally.most <= 40
+}
+
+test "a fault that's off by one, and so is hidden more often, takes up to five times ten halvings" {
+  tally = questions(Shape { start: (30, 30), steps: edit_distance, rule: :minimum, error: 1 })
+  expect tally.faults > 0
+  expect tally.most <= 50
 }
 
 test "a recursion of 500 calls is still halved when a loop shows each of its results" {
