@@ -99,13 +99,13 @@ test "only an answer that stands can be withdrawn" {
 
 // Answers truthfully when `fault` is the only faulty call, and spoils every call above it. Returns
 // how many questions it took.
-fn questions_to_find(callees: List<List<Size>>, fault: Size) -> Int {
+fn questions_to_find(take search: Search, fault: Size) -> Int {
   var is_wrong = List<Bool>()
-  for call, own in callees {
+  for call, own in search.callees {
     is_wrong.push(call == fault or own.any(callee => is_wrong[callee]))
   }
 
-  var search = search_of(callees), questions = 0
+  var questions = 0
   while search.next() is :ask(call) {
     search.answer(call, if is_wrong[call] { :no } else { :yes })
     questions += 1
@@ -117,7 +117,10 @@ fn questions_to_find(callees: List<List<Size>>, fault: Size) -> Int {
 
 fn most_questions(callees: List<List<Size>>) -> Int {
   var most = 0
-  for fault in 0..callees.size { most = max(most, questions_to_find(callees, fault)) }
+  for fault in 0..callees.size {
+    most = max(most, questions_to_find(search_of(callees), fault))
+  }
+
   most
 }
 
@@ -172,7 +175,42 @@ test "the last of 80 grids is still halved, after a yes for each of the others" 
   var callees = List<List<Size>>(), grids = List<Size>()
   for _ in 0..80 { grids.push(add_grid(edit callees, 20)) }
   callees.push(grids)
-  expect questions_to_find(callees, grids[79] - 105) <= 80 + 9 + 2
+  expect questions_to_find(search_of(callees), grids[79] - 105) <= 80 + 9 + 2
+}
+
+// The first 900 calls are a grid, whose last call is known to be wrong. On the way there, the user
+// gave that many answers about calls that were beside it or above it.
+fn search_in_grid(yeses: Int, unsures: Int, noes: Int) -> Search {
+  var callees = List<List<Size>>(), row = List<Size>()
+  grid = add_grid(edit callees, 30)
+  for _ in 0..noes { callees.push([callees.size - 1]) }
+  top = callees.size - 1
+  for _ in 0..yeses + unsures {
+    row.push(callees.size)
+    callees.push([])
+  }
+
+  callees.push([top] + row)
+  var search = search_of(callees)
+  for at, call in row {
+    search.answer(call, if at < yeses { :yes } else { :unsure })
+  }
+
+  for call in reverse grid..top + 1 { search.answer(call, :no) }
+  search
+}
+
+type GridCall = Int where 0 <= it < 900
+
+test "a yes or an unsure elsewhere adds no question, and no answers can more than double them" (
+  yeses: u8,
+  unsures: u8,
+  noes: u8,
+  fault: GridCall,
+) {
+  expect questions_to_find(search_in_grid(yeses, unsures, 0), fault)
+    == questions_to_find(search_in_grid(0, 0, 0), fault)
+  expect questions_to_find(search_in_grid(yeses, unsures, noes), fault) <= 2 * (10 + 2)
 }
 
 test "trusted calls don't count toward a half" {
