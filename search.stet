@@ -114,18 +114,19 @@ pub fn Search.suspects(self) -> List<Size> {
   suspects
 }
 
-// A yes usually means that the calls beneath it are right too. If the search outlasts four answers
-// for each halving, right calls may be hiding wrong ones, and that guess could cost a question a
-// call.
-fn Search.is_out_of_patience(self) -> Bool {
-  @marks.count(mark => mark is :answered(_)) > 4 * @marks.size.bit_width()
+// A yes usually means that the calls beneath it are right too. But a no should halve the search, so
+// after two for each halving, right calls may be hiding wrong ones, and that guess could cost a
+// question a call. Doing without it can cost as much, so from then on it has every other turn.
+fn Search.is_guessing(self) -> Bool {
+  @marks.count(mark => mark is :answered(:no)) <= 2 * @marks.size.bit_width()
+    or @marks.count(mark => mark is :answered(_)) % 2 == 1
 }
 
 // Says of each call from `first` up whether it's beneath a confirmed call that returned before the
 // lead. A later one is no guide, since it may have the lead itself beneath it.
 fn Search.probably_right(self, first: Size, lead: Size) -> List<Bool> {
   var is_beneath = List.filled(@marks.size, false)
-  if @is_out_of_patience() { return is_beneath }
+  if not @is_guessing() { return is_beneath }
   for caller in reverse first..lead {
     if is_beneath[caller] or @marks[caller] is :answered(:yes) {
       for callee in @callees[caller] { is_beneath[callee] = true }

@@ -234,7 +234,8 @@ test "a confirmed call is no guide once a call beneath it is wrong" {
 }
 
 // This judge says yes whenever the first call would still be a suspect, so every yes is misleading.
-// It gets the 4 * 13 answers of patience, and then two questions for each of 12 halvings.
+// It's allowed a yes and a no for each of the 2 * 13 noes that the guess lasts in full, and two
+// questions for each of 12 halvings.
 test "right calls that hide the fault can't turn the search into a walk down 4,096 calls" {
   var search = search_of(ladder(4096, 2)), questions = 0
   while search.next() is :ask(call) {
