@@ -29,6 +29,11 @@ fn judge_square(call: Call<Int>) -> Answer {
 
 expect "{Call<Int> { function: "max", arguments: [3, 4], result: 4 }}" == "max(3, 4) = 4"
 
+test "a question about text shows where each value starts and ends" {
+  call = Call<Text> { function: "trim", arguments: ["a, b ", ""], result: "a, b " }
+  expect "{call}" == `trim("a, b ", "") = "a, b "`
+}
+
 test "a faulty callback is found beneath a trusted function, with one question for a repeated call" {
   var session = Session(squares(), trusted: ["sum_by"]), asked = List<Text>()
   conclusion = session.run(call => {
