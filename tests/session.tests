@@ -34,6 +34,36 @@ test "a question about text shows where each value starts and ends" {
   expect "{call}" == `trim("a, b ", "") = "a, b "`
 }
 
+// Text that could pass for part of the notation, or for other text.
+const awkward: List<Text> = ["", " ", "a", "a, a", ", ", ") = ", "\"", "\", \"", "\\", "\n", "\\n"]
+
+test "different calls never look the same, and each takes one line" {
+  var lists: List<List<Text>> = [[]]
+  for first in awkward {
+    lists.push([first])
+    for second in awkward { lists.push([first, second]) }
+  }
+
+  var seen = Set<Text>()
+  for arguments in lists {
+    for result in awkward {
+      shown = "{Call<Text> { function: "f", arguments, result }}"
+      expect not seen.has(shown) and not shown.contains("\n")
+      seen.add(shown)
+    }
+  }
+}
+
+test "a long value is shown in full" (text: Text) {
+  call = Call<Text> {
+    function: "f",
+    arguments: List.filled(500, text + "#"),
+    result: "#".repeat(5000),
+  }
+
+  expect "{call}".count("#") == 500 * (text.count("#") + 1) + 5000
+}
+
 test "a faulty callback is found beneath a trusted function, with one question for a repeated call" {
   var session = Session(squares(), trusted: ["sum_by"]), asked = List<Text>()
   conclusion = session.run(call => {
