@@ -4,12 +4,13 @@
 // call, so one answer covers them all.
 pub data Call<V: Key + Copy + Owned> { function: Text, arguments: List<V>, result: V }
 
-// Shows a call as in `max(3, 4) = 4`.
+// Shows a call as in `max(3, 4) = 4` or `trim("a ") = "a"`.
 Call<V: Key + Copy + Owned + Shown> is Shown {
-  fn text(self) -> Text {
-    "{@function}({@arguments.map(value => "{value}").join(", ")}) = {@result}"
-  }
+  fn text(self) -> Text { "{@function}({listed(@arguments)}) = {listed([@result])}" }
 }
+
+// A list prints its text with quotes and escapes, without which different values can look alike.
+fn listed<V: Shown>(values: [V]) -> Text { "{values}".trim_prefix("[").trim_suffix("]") }
 
 // The first time that a call returned. `position` counts the calls that were entered before it, and
 // `callees` has the numbers of its direct calls.
