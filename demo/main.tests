@@ -32,3 +32,8 @@ test "undone questions come back in their first order" {
 test "someone who is never sure gets no blame" {
   expect transcript("?\n".repeat(20)).contains("  or in merge([2], [2, 3]) = [2, 3]\n")
 }
+
+test "a question comes back if it was undone, cleared by another answer, and restored" {
+  output = transcript("y\ny\nu\nu\nn\nu\n" + "y\n".repeat(20))
+  expect output.contains("The fault is in") and not output.contains("or in")
+}
