@@ -37,3 +37,16 @@ test "a question comes back if it was undone, cleared by another answer, and res
   output = transcript("y\ny\nu\nu\nn\nu\n" + "y\n".repeat(20))
   expect output.contains("The fault is in") and not output.contains("or in")
 }
+
+// Drawn replies seldom undo enough, so this tries every series of seven.
+test "someone who is never unsure gets a blame, whatever she undoes" {
+  var series: List<Text> = [""]
+  for _ in 0..7 {
+    series = series.flat_map(start => ["{start}y\n", "{start}n\n", "{start}u\n"])
+  }
+
+  for replies in series {
+    output = transcript(replies + "y\n".repeat(20))
+    expect output.contains("The fault is in") and not output.contains("or in")
+  }
+}
