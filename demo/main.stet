@@ -78,17 +78,18 @@ fn ask_person(edit session: Session<Numbers>) -> Conclusion<Numbers> {
   var history = List<Call<Numbers>>(), undone = List<Call<Numbers>>()
   loop {
     // The session never repeats a question, so offering an undone one again is this program's job.
-    call = undone.last() else match session.next() {
+    // One that's cleared for now is kept, since a later undo can restore it.
+    suspects = session.suspects()
+    call = undone.last_where(other => suspects.has(other)) else match session.next() {
       :ask(question) => question
       :done(conclusion) => return conclusion
     }
 
-    Console.print("[{session.suspects().size} suspects] {call}?")
+    Console.print("[{suspects.size} suspects] {call}?")
     if read_reply() is some(answer) {
       session.answer(call, answer)
       history.push(call)
-      suspects = session.suspects()
-      undone.retain(other => other != call and suspects.has(other))
+      undone.retain(other => other != call)
     } else if history.pop() is some(last) {
       session.withdraw(last)
       undone.push(last)
