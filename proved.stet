@@ -2,15 +2,28 @@
 // proved.
 import ./twentyq { Answer, Call, Fault, Recording, Session }
 
-// `leave` can have no claim of its own, so this shows that it records the result that it's given.
-pub fn enter_and_leave<V: Key + Copy + Owned>(edit recording: Recording<V>, call: Call<V>) {
-  claim succeeds and recording.nodes.size == (old recording).nodes.size + 1
-  claim recording.nodes.last() is some(node)
-    and node.call == call
-    and node.position == (old recording).size
+// `leave` can have no claim of its own, so this shows that it records the result that it's given,
+// whether or not the call made others, and keeps all that was recorded before.
+pub fn enter_and_leave<V: Key + Copy + Owned>(
+  edit recording: Recording<V>,
+  outer: Call<V>,
+  inner: Call<V>,
+) {
+  spec before = (old recording).nodes
+  spec position = (old recording).size
 
-  recording.enter(call.function, call.arguments)
-  recording.leave(call.result)
+  claim succeeds and recording.nodes.size == before.size + 2
+  claim recording.nodes[..before.size] == before
+  claim recording.nodes.get(before.size) is some(node)
+    and node.call == inner
+    and node.position == position + 1
+    and node.caller == position
+  claim recording.nodes.last() is some(node) and node.call == outer and node.position == position
+
+  recording.enter(outer.function, outer.arguments)
+  recording.enter(inner.function, inner.arguments)
+  recording.leave(inner.result)
+  recording.leave(outer.result)
 }
 
 pub type Action<V: Key + Copy + Owned> =
@@ -161,6 +174,7 @@ pub data Inputs<V: Key + Copy + Owned> {
   trusted: List<Text>,
   right: Set<Call<V>>,
   call: Call<V>,
+  inner_call: Call<V>,
   answer: Answer,
   actions: List<Action<V>>,
   replies: List<Answer>,
@@ -170,7 +184,7 @@ pub data Inputs<V: Key + Copy + Owned> {
 // and calls every law above. Add any new one here.
 fn use_everything<V: Key + Copy + Owned>(inputs: Inputs<V>) {
   var recording = copy inputs.recording else Recording<V>.new()
-  enter_and_leave(edit recording, inputs.call)
+  enter_and_leave(edit recording, inputs.call, inputs.inner_call)
   _ = find_fault(recording, inputs.trusted, inputs.right)
 
   var session = Session(recording, inputs.trusted)

@@ -105,6 +105,10 @@ pub fn Search.suspects(self) -> List<Size> {
     if is_suspect(@callees, @marks, call) { result.has(call) }
   }
 
+  claim every later in 0..result.size {
+    every earlier in 0..later { result[earlier] < result[later] }
+  }
+
   proof lead_decides(@callees, @marks, @lead())
   var suspects = List<Size>()
   for call, is_in_play in @calls_in_play() {

@@ -118,6 +118,9 @@ pub fn Session.next(self) -> Step<V> {
 // asked about. To change a yes or a no, withdraw it first.
 pub fn Session.answer(edit self, call: Call<V>, answer: Answer) fails Refusal {
   claim succeeds == ((old self).is_suspect(call) and (old self).mark(call) != :answered(:no))
+  claim (fails :not_recorded) == ((old self).mark(call) is none)
+  claim (fails :already_answered) == ((old self).mark(call) is some(:answered(:yes | :no)))
+  claim never (fails :not_answered)
   claim every other: Call<V> {
     @mark(other)
       == if succeeds and other == call {
@@ -149,6 +152,10 @@ pub fn Session.answer(edit self, call: Call<V>, answer: Answer) fails Refusal {
 // given. The call isn't asked about again, but `answer` accepts it whenever it's a suspect.
 pub fn Session.withdraw(edit self, call: Call<V>) fails Refusal {
   claim succeeds == ((old self).mark(call) is some(:answered(_)) and not @is_outermost(call))
+  claim if fails {
+    if (old self).mark(call) is none { fails :not_recorded } else { fails :not_answered }
+  }
+
   claim every other: Call<V> {
     @mark(other)
       == if succeeds and other == call { some(Mark.withdrawn) } else { (old self).mark(other) }
@@ -240,6 +247,9 @@ fn consult<V: Key + Copy + Owned, E>(call: Call<V>, judge: fn(Call<V>) -> Answer
 // The calls that could still be blamed, each listed once, in the order that they first returned.
 pub fn Session.suspects(self) -> List<Call<V>> {
   claim every call: Call<V> { result.has(call) == @is_suspect(call) }
+  claim every later in 0..result.size {
+    every earlier in 0..later { result[earlier] != result[later] }
+  }
 
   @calls(@search.suspects())
 }
