@@ -129,6 +129,9 @@ fn Search.is_guessing(self) -> Bool {
 // Says of each call from `first` up whether it's beneath a confirmed call that returned before the
 // lead. A later one is no guide, since it may have the lead itself beneath it.
 fn Search.probably_right(self, first: Size, lead: Size) -> List<Bool> {
+  require lead < @marks.size
+  claim result.size == @marks.size
+
   var is_beneath = List.filled(@marks.size, false)
   if not @is_guessing() { return is_beneath }
   for caller in reverse first..lead {
@@ -142,8 +145,13 @@ fn Search.probably_right(self, first: Size, lead: Size) -> List<Bool> {
 
 // Gives the length of the longest way from the lead down to each call that's in play.
 fn Search.depths(self, first: Size, lead: Size, in_play: [Bool]) -> List<Int> {
+  require lead < @marks.size, in_play.size == @marks.size
+  claim result.size == @marks.size and every depth in result { depth <= @marks.size }
+
   var depths = List.filled(in_play.size, 0)
   for caller in reverse first..lead + 1 {
+    invariant every call in 0..depths.size { depths[call] <= @marks.size - call }
+
     if not in_play[caller] { continue }
     for callee in @callees[caller] { depths[callee] = max(depths[callee], depths[caller] + 1) }
   }
@@ -156,18 +164,31 @@ fn Search.depths(self, first: Size, lead: Size, in_play: [Bool]) -> List<Int> {
 // first to return. One that's probably right isn't counted at all, or a yes would hardly narrow the
 // search where calls are shared.
 fn Search.weights(self, first: Size, lead: Size, in_play: [Bool]) -> List<Int> {
+  require lead < @marks.size, in_play.size == @marks.size
+  claim result.size == @marks.size and every weight in result { weight >= 0 }
+
   depths = @depths(first, lead, in_play)
   var weights = List.filled(in_play.size, 0), is_counted = @probably_right(first, lead)
+
+  // No sum can overflow, since each weight passes to at most one caller.
+  spec var uncounted = weights
   for caller in first..lead + 1 {
+    invariant are_uncounted(uncounted, weights, is_counted) and uncounted.sum() <= caller
+
     if not in_play[caller] or is_counted[caller] { continue }
     var weight = if @marks[caller] == :trusted { 0 } else { 1 }
     for callee in @callees[caller] {
+      invariant are_uncounted(uncounted, weights, is_counted)
+      invariant 0 <= weight and uncounted.sum() + weight <= caller + 1
+
       if is_counted[callee] or depths[callee] > depths[caller] + 1 { continue }
       weight += weights[callee]
       is_counted[callee] = true
+      spec uncounted = uncounted.with_item_at(callee, 0)
     }
 
     weights[caller] = weight
+    spec uncounted = uncounted.with_item_at(caller, weight)
   }
 
   weights

@@ -45,6 +45,7 @@ pub type Session<V: Key + Copy + Owned> { tree: recording.Tree<V>, search: Searc
 // Starts a search on a recording whose outermost call returned a wrong result. `trusted` names the
 // functions that aren't to be asked about. The calls that those make still are.
 pub fn Session.new(take recorded: Recording<V>, trusted: [Text] = []) -> Session<V> fails NotATree {
+  claim never panics
   claim succeeds == (old recorded).is_one_tree()
   claim if succeeds { result.nodes() == (old recorded).nodes }
   claim every call: Call<V> {
@@ -75,6 +76,7 @@ pub fn Session.new(take recorded: Recording<V>, trusted: [Text] = []) -> Session
 // Returns the question to answer now, or the conclusion if there's none left. It changes nothing,
 // so it returns the same step until an answer is given or withdrawn.
 pub fn Session.next(self) -> Step<V> {
+  claim never panics
   claim if result is :ask(call) { @mark(call) == :unasked and @is_suspect(call) }
   claim if result is :done(:blamed(fault)) {
     @mark(fault.call) == :answered(:no) and every callee: Call<V> {
@@ -117,6 +119,7 @@ pub fn Session.next(self) -> Step<V> {
 // Says whether a call's result is right. That can be any suspect, and not just the one that was
 // asked about. To change a yes or a no, withdraw it first.
 pub fn Session.answer(edit self, call: Call<V>, answer: Answer) fails Refusal {
+  claim never panics
   claim succeeds == ((old self).is_suspect(call) and (old self).mark(call) != :answered(:no))
   claim (fails :not_recorded) == ((old self).mark(call) is none)
   claim (fails :already_answered) == ((old self).mark(call) is some(:answered(:yes | :no)))
@@ -151,6 +154,7 @@ pub fn Session.answer(edit self, call: Call<V>, answer: Answer) fails Refusal {
 // Takes back an answer, however old, and leaves the suspects as they'd be if it had never been
 // given. The call isn't asked about again, but `answer` accepts it whenever it's a suspect.
 pub fn Session.withdraw(edit self, call: Call<V>) fails Refusal {
+  claim never panics
   claim succeeds == ((old self).mark(call) is some(:answered(_)) and not @is_outermost(call))
   claim if fails {
     if (old self).mark(call) is none { fails :not_recorded } else { fails :not_answered }
@@ -246,6 +250,7 @@ fn consult<V: Key + Copy + Owned, E>(call: Call<V>, judge: fn(Call<V>) -> Answer
 
 // The calls that could still be blamed, each listed once, in the order that they first returned.
 pub fn Session.suspects(self) -> List<Call<V>> {
+  claim never panics
   claim every call: Call<V> { result.has(call) == @is_suspect(call) }
   claim every later in 0..result.size {
     every earlier in 0..later { result[earlier] != result[later] }
@@ -255,6 +260,8 @@ pub fn Session.suspects(self) -> List<Call<V>> {
 }
 
 fn Session.calls(self, numbers: [Size]) -> List<Call<V>> {
+  proved require every number in numbers { number < @tree.runs.size }
+
   numbers.map(number => copy @tree.runs.key_at(number))
 }
 

@@ -121,3 +121,12 @@ proof fn right_beneath(search: Search, is_right: [Bool], lead: Int, call: Int) {
     if search.marks[callee] != :answered(:yes) { right_beneath(search, is_right, lead, callee) }
   }
 }
+
+// `uncounted` has the weight of each call that no caller has counted yet.
+spec fn are_uncounted(uncounted: [Int], weights: [Int], is_counted: [Bool]) -> Bool {
+  uncounted.size == weights.size
+    and is_counted.size == weights.size
+    and every call in 0..weights.size {
+      uncounted[call] >= 0 and (is_counted[call] or uncounted[call] == weights[call])
+    }
+}
