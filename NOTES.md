@@ -2,11 +2,22 @@
 
 ## Open questions about the spec
 - **May a question be asked again once its answer is withdrawn?** SPEC.md says "never asked about
-  twice", so it isn't. The call is a suspect again, and she can answer for it whenever she likes.
-  If the search can't finish without that answer, it ends as undecided and lists the call.
+  twice", so it isn't. The call is a suspect again, and she can answer for it, unless another answer
+  clears it. If the search can't finish without that answer, it ends as undecided and lists the
+  call.
 - **Does trusting a function cover the calls that it makes?** No. If she trusts `map` and passes it
   her own faulty function, that function is still found. Otherwise `map`'s innocent caller would be
   blamed. To trust a whole library, she names its helpers too.
+- **Should the later runs of a repeated call be searched?** They aren't, so she has to record which
+  function she passed to `map` as one of its arguments. If she doesn't, and two functions give the
+  same result, the second is never a suspect, and its innocent caller can be blamed. Searching every
+  run would mend that, but one answer could then no longer stand for them all.
+- **Should "unsure" steer the next question?** It doesn't, so the next is the best split that's
+  left, which is usually a neighbor. In a chain of 5,000 calls, a judge who knows only the innermost
+  100 gets about 4,800 questions. Moving to smaller calls would suit that judge, but wouldn't halve.
+- **Does a row of 100,000 direct calls have to be quick?** SPEC.md says "thousands", so each
+  question is worked out afresh, and that row takes a minute. Making it quick means keeping the
+  suspects and their counts from one answer to the next.
 - **Does withdrawing an answer restore a suspect that another answer also clears?** No. The suspects
   become what they'd be if she had never given the withdrawn answer.
 - **Does a yes clear a shared call that another suspect also made?** No, since a right result can
@@ -38,9 +49,11 @@
 - An answer says nothing about the same function and arguments with a different result.
 - A session looks for one fault. An answer is refused for a call that's trusted or cleared.
 - If two questions split the suspects equally well, the call that returned first is asked about.
+- A shared call counts toward the half of its deepest caller, or of the first of those to return.
 - A shared call beneath a confirmed one stays a suspect, but is taken to be probably right. It
   doesn't count toward a half, and such calls are asked about last, the latest to return first. That
-  ends once a call that returned before the confirmed one is known to be wrong, or the search has
-  taken four answers for each halving of the recording's different calls.
+  ends once a call that returned before the confirmed one is known to be wrong. After two noes for
+  each halving of the recording's different calls, it holds only for every other question.
+- A call is printed with its text in quotes, and with escapes, as in `trim("a ") = "a"`.
 - A question that gets no answer, as when the judge fails, is still the next question.
 - A trusted name that's nowhere in the recording is ignored.

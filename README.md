@@ -45,8 +45,10 @@ fn main() {
 That prints `The fault is in factorial(7) = 5000`.
 
 Arguments and results can be of any type that can be a Map's key, such as Text or a variant of your
-own. A function's arguments should include all that its result depends on. If you already have a
-tree or a log, walk it, and call `enter` before each call's own calls and `leave` after them.
+own. A float can't, so record its `bits()` or its text. A function's arguments have to include all
+that its result depends on, even the name of a function that it was passed, or the wrong call can be
+blamed. If you already have a tree or a log, walk it, and call `enter` before each call's own calls
+and `leave` after them.
 
 | Call | What it does |
 |-|-|
@@ -54,7 +56,7 @@ tree or a log, walk it, and call `enter` before each call's own calls and `leave
 | `run(judge)` | Puts each question to `judge`, and returns the conclusion. |
 | `next()` | Returns `:ask(call)` or `:done(conclusion)`, for a loop of your own. |
 | `answer(call, answer)` | Gives `:yes`, `:no` or `:unsure` for any suspect. To change a yes or a no, withdraw it first. |
-| `withdraw(call)` | Takes back any earlier answer. The call isn't asked about again, but you can answer for it. |
+| `withdraw(call)` | Takes back any earlier answer. The call isn't asked about again, but you can answer for it whenever it's a suspect. |
 | `suspects()` | Lists the calls that could still be blamed. |
 
 A conclusion is `:blamed(fault)`, with the call, its position and its direct calls. Or it's
@@ -71,7 +73,7 @@ demo/main.stet lets you hunt for the bug in a merge sort, with undo:
 |-|-|-|
 | A chain or a balanced tree of a million calls | about 20 | 0.1 s |
 | A cached 100 by 100 grid, where calls share callees | about 15 | 0.002 s |
-| One call with 5,000 direct calls | up to 5,000 | 0.1 s |
+| One call with 5,000 direct calls | up to 5,000 | 0.2 s |
 | One call with 100,000 direct calls | up to 100,000 | 1 minute |
 
 A yes says nothing about a call's siblings, so a long row of direct calls can't be halved. Choosing
@@ -79,7 +81,10 @@ a question takes time in proportion to the number of different calls.
 
 Shared calls take more questions if a right call can hide a wrong one, as when it takes a minimum.
 The tests' cached 30 by 30 edit distance takes about 20, and up to 40. A fault that's only off by
-one is hidden more often, and can take over 100.
+one is hidden more often. It takes up to 50 there, and about 100 in a table of 200 by 200, where
+the most in a sample was 173.
+
+An unsure answer clears nothing, so a judge who is unsure of most calls may be asked about them all.
 
 ## What's proved
 All of this is proved of Recording and Session. A call that repeats stands for the first of its runs
@@ -97,8 +102,9 @@ to return, so its direct calls are that run's.
   Only suspects are asked about, and never a function that you trust.
 - Any answer can be withdrawn. That loses no suspect, and leaves the suspects as they'd be if it had
   never been given.
-- An answer never adds a suspect, and an unsure one removes none. A refusal changes no answer and no
-  suspect.
+- An answer never adds a suspect, and an unsure one removes none. A refusal gives the right reason,
+  and changes no answer and no suspect.
+- `suspects()` lists every suspect once, and nothing else.
 - A run never gives its judge the same call twice, or one that was answered before. It keeps each
   answer as the judge gave it, and changes no other. That holds if the judge fails too, and the
   question that it failed on is then the next one.
@@ -111,16 +117,18 @@ to return, so its direct calls are that run's.
   no proof of their own. To add one, add a line at the end of proved.stet.
 - `run` is proved for the judges in this package. One of those gives any series of answers, and can
   fail at any question.
-- The proofs are about calls that return or fail. They don't rule out a panic.
+- Starting a session, `next`, `answer`, `withdraw` and `suspects` are proved never to panic, unless
+  memory runs out. For `enter`, `leave` and `run`, the proofs are about calls that return or fail.
 
 ## What's only tested
 - That questions halve the search. Where no call repeats, tests on generated trees find no question
   that would split the suspects more evenly.
 - Where calls repeat, the split is an estimate, and tests limit the number of questions. They put
   the fault in every call of a Fibonacci ladder, a change-making table, a 30 by 30 grid and an edit
-  distance, and in 408 calls of a 100 by 100 grid. A judge whose every yes hides the fault gets at
-  most 76 questions on a ladder of 4,096 calls. The times above, and the count for a fault that's
-  off by one, were only measured.
-- That suspects, direct calls and unsettled calls are listed in order, and once each. Generated
-  trees are compared with a slow model.
-- Which reason a refusal gives, and how a call is printed.
+  distance, and in 408 calls of a 100 by 100 grid. They also draw loops that read a table's cells,
+  and earlier answers about other calls. A judge whose every yes hides the fault gets at most 76
+  questions on a ladder of 4,096 calls. The times above, and the counts for the 200 by 200 table,
+  were only measured.
+- That suspects, direct calls and unsettled calls are listed in order, and that the last two have no
+  repeats. Generated trees are compared with a slow model.
+- Which reason is given for a recording that isn't one tree, and how a call is printed.
