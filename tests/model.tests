@@ -200,9 +200,12 @@ fn Model.most_suspects_after(self, call: Call<Int>) -> Int {
   max(confirmed.suspects().size, refuted.suspects().size)
 }
 
+// The model tries every suspect at every question, which is too slow for hundreds of calls.
+type FewStarts = List<Start> where it.size <= 100
+
 test "where no call repeats, no other question would split the suspects more evenly" (
   first: Start,
-  rest: List<Start>,
+  rest: FewStarts,
   answers: List<Answer>,
 ) {
   var model = model_of(first, rest, true)
