@@ -1,29 +1,9 @@
 # Notes
 
 ## Open questions about the spec
-- **May a question be asked again once its answer is withdrawn?** SPEC.md says "never asked about
-  twice", so it isn't. The call is a suspect again, and she can answer for it, unless another answer
-  clears it. If the search can't finish without that answer, it ends as undecided and lists the
-  call.
-- **Does trusting a function cover the calls that it makes?** No. If she trusts `map` and passes it
-  her own faulty function, that function is still found. Otherwise `map`'s innocent caller would be
-  blamed. To trust a whole library, she names its helpers too.
-- **Should the later runs of a repeated call be searched?** They aren't, so she has to record which
-  function she passed to `map` as one of its arguments. If she doesn't, and two functions give the
-  same result, the second is never a suspect, and its innocent caller can be blamed. Searching every
-  run would mend that, but one answer could then no longer stand for them all.
 - **Should "unsure" steer the next question?** It doesn't, so the next is the best split that's
   left, which is usually a neighbor. In a chain of 5,000 calls, a judge who knows only the innermost
   100 gets about 4,800 questions. Moving to smaller calls would suit that judge, but wouldn't halve.
-- **Does a row of 100,000 direct calls have to be quick?** SPEC.md says "thousands", so each
-  question is worked out afresh, and that row takes a minute. Making it quick means keeping the
-  suspects and their counts from one answer to the next.
-- **Does withdrawing an answer restore a suspect that another answer also clears?** No. The suspects
-  become what they'd be if she had never given the withdrawn answer.
-- **Does a yes clear a shared call that another suspect also made?** No, since a right result can
-  hide a wrong one. So where calls are shared, there may be no question that halves the suspects.
-  Questions then halve the likely ones, as "Other rules" says. That takes far fewer questions on
-  cached tables, but more on a narrow recursion whose right calls often hide the fault.
 
 ## Rules that must always hold
 1. A call is blamed only when it's known to be wrong, and all its direct calls are confirmed or
@@ -43,9 +23,8 @@
 ## Other rules
 - The outermost call is wrong by assumption. That can't be withdrawn, and it's the one call that
   can be blamed although its function is trusted.
-- A call that repeats is one suspect, and stands for the first of its runs to return. The calls
-  beneath its later runs aren't searched, so a cache hit is never blamed for the run that filled
-  the cache.
+- A call that repeats is one suspect, and stands for the first of its runs to return, so a cache hit
+  is never blamed for the run that filled the cache.
 - An answer says nothing about the same function and arguments with a different result.
 - A session looks for one fault. An answer is refused for a call that's trusted or cleared.
 - If two questions split the suspects equally well, the call that returned first is asked about.
@@ -57,3 +36,16 @@
 - A call is printed with its text in quotes, and with escapes, as in `trim("a ") = "a"`.
 - A question that gets no answer, as when the judge fails, is still the next question.
 - A trusted name that's nowhere in the recording is ignored.
+
+### Settled by the owner
+- A withdrawn question isn't asked again. If the search can't finish without its answer, it ends as
+  undecided and lists the call.
+- Trusting a function doesn't cover the calls that it makes, so a faulty function that's passed to a
+  trusted `map` is still found. To trust a whole library, name its helpers too.
+- The later runs of a repeated call aren't searched. README.md has to keep its warning that a call's
+  arguments must include all that its result depends on.
+- A row of 100,000 direct calls needn't be quicker than it is, which is about a minute.
+- A withdrawal doesn't restore a suspect that another answer clears. The suspects become what they'd
+  be if the withdrawn answer had never been given.
+- A yes doesn't clear a shared call that another suspect made, since a right result can hide a wrong
+  one.
