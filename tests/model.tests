@@ -52,12 +52,17 @@ fn Model.is_wrong(self, call: Call<Int>) -> Bool {
   call == @nodes[0].call or @answers.get(call) == :no
 }
 
-// Adds a call and those beneath its first run, but stops at any that's confirmed.
+// The direct calls of a call's first run.
+fn Model.callees(self, call: Call<Int>) -> List<Call<Int>> {
+  first = @return_order.first_where(at => @nodes[at].call == call) else panic("it was recorded")
+  @nodes[first].children.map(child => copy @nodes[child].call)
+}
+
+// Adds a call and those beneath it, but stops at any that's confirmed.
 fn Model.collect(self, call: Call<Int>, edit found: Set<Call<Int>>) {
   if @answers.get(call) == :yes or found.has(call) { return }
   found.add(call)
-  first = @return_order.first_where(at => @nodes[at].call == call) else panic("it was recorded")
-  for child in @nodes[first].children { @collect(@nodes[child].call, edit found) }
+  for callee in @callees(call) { @collect(callee, edit found) }
 }
 
 // A suspect isn't trusted, and is at or beneath every call that's known to be wrong.
@@ -73,8 +78,63 @@ fn Model.suspects(self) -> Set<Call<Int>> {
   suspects
 }
 
+// Each different call, in the order that they first returned.
+fn Model.calls(self) -> List<Call<Int>> { Set.of(@return_order.map(at => @nodes[at].call)).keys() }
+
 fn Model.in_return_order(self, calls: Set<Call<Int>>) -> List<Call<Int>> {
-  Set.of(@return_order.map(at => @nodes[at].call)).keys().filter(call => calls.has(call))
+  @calls().filter(call => calls.has(call))
+}
+
+// The innermost call that's known to be wrong.
+fn Model.lead(self) -> Call<Int> {
+  @calls().first_where(call => @is_wrong(call)) else panic("the outermost call is wrong")
+}
+
+// The calls beneath a confirmed one that returned before the lead. The outermost call counts as one
+// more no.
+fn Model.probably_right(self) -> Set<Call<Int>> {
+  calls = @calls()
+  var beneath = Set<Call<Int>>()
+  noes = 1 + @answers.values().count(answer => answer == :no)
+  if noes > 2 * calls.size.bit_width() and (1 + @answers.size) % 2 == 0 { return beneath }
+
+  lead = calls.find(@lead()) else panic("it was recorded")
+  for call in calls[..lead].reversed() {
+    if beneath.has(call) or @answers.get(call) == :yes { beneath.extend(@callees(call)) }
+  }
+
+  beneath
+}
+
+// Estimates the suspects at or beneath each call, and leaves out a call that has none. A suspect
+// counts for the calls on its longest way up to the lead, unless it's probably right.
+fn Model.counts(self) -> Map<Call<Int>, Int> {
+  var in_play = Set<Call<Int>>(), ways = Map<Call<Int>, List<Call<Int>>>()
+  @collect(@lead(), edit in_play)
+  ways[@lead()] = [@lead()]
+  for caller in @in_return_order(in_play).reversed() {
+    for callee in @callees(caller) {
+      way = ways[caller] + [callee]
+      if way.size >= (ways.get(callee)?.size else 0) { ways[callee] = way }
+    }
+  }
+
+  var counts = Map<Call<Int>, Int>()
+  for suspect in @suspects().difference(@probably_right()) {
+    for call in ways[suspect] { counts.increment(call) }
+  }
+
+  counts
+}
+
+// The question that the rules call for, when the calls in `asked` have had an answer.
+fn Model.question(self, asked: Set<Call<Int>>) -> Call<Int>? {
+  unasked =
+    @in_return_order(@suspects()).filter(call => not asked.has(call) and not @is_wrong(call))
+  counts = @counts()
+  aim = F64(counts[@lead()]) / 2.0
+  likely = unasked.filter(call => counts.has(call))
+  likely.min_by(call => (F64(counts[call]) - aim).abs()) else unasked.last()
 }
 
 // A number picks one of the tree's calls, or one of the answers. A run's judge fails when it has
@@ -93,6 +153,7 @@ fn check_run(
   var used = 0
   conclusion = session.run(call => {
     expect not asked.has(call) and model.suspects().has(call) and not model.is_wrong(call)
+    expect model.question(asked) == call
     answer = replies.get(used) else fail Tired { call }
     used += 1
     model.answers[call] = answer
@@ -143,13 +204,13 @@ test "a session keeps the rules, whatever is answered or withdrawn" (
     }
 
     expect session.suspects() == model.in_return_order(model.suspects())
-    check_conclusion(session, model, asked)
+    check_next_step(session, model, asked)
   }
 }
 
-fn check_conclusion(session: Session<Int>, model: Model, asked: Set<Call<Int>>) {
+fn check_next_step(session: Session<Int>, model: Model, asked: Set<Call<Int>>) {
   match session.next() {
-    :ask(_) => {}
+    :ask(call) => expect model.question(asked) == call
     :done(:blamed(fault)) => {
       node = model.nodes[fault.position]
       direct_calls = node.children.map(child => model.nodes[child].call)
