@@ -1,0 +1,117 @@
+// Which questions follow an "unsure".
+import twentyq { Answer, Call, Doubt, Recording, Session }
+
+// The result of step(n) should be n. `fault` spoils its own result and every one above it.
+fn step(n: Int, fault: Int = 1) -> Call<Int> {
+  Call { function: "step", arguments: [n], result: if n >= fault { n + 1 } else { n } }
+}
+
+// Each step(n) calls step(n - 1), from step(size) down to step(1).
+fn chain(size: Int, fault: Int = 1) -> Session<Int> {
+  var recording = Recording<Int>.new()
+  for n in reverse 1..size + 1 { recording.enter("step", [n]) }
+  for n in 1..=size { recording.leave(step(n, fault).result) }
+  Session(recording)
+}
+
+test "someone who is unsure of everything is asked further and further out, and then over again" {
+  var session = chain(16), asked = List<Int>()
+  conclusion = session.run(call => {
+    asked.push(call.arguments[0])
+    :unsure
+  })
+
+  expect asked == [8, 4, 12, 2, 14, 1, 15, 7, 3, 11, 5, 13, 6, 10, 9]
+  expect conclusion
+    == :undecided(Doubt { wrong: step(16), unsettled: List.filled_by(15, at => step(at + 1)) })
+}
+
+test "a yes puts the share back to a half, and the series starts again" {
+  var session = chain(16)
+  session.answer(step(8), :unsure)
+  session.answer(step(4), :yes)
+  expect session.next() == :ask(step(10))
+  session.answer(step(10), :unsure)
+  expect session.next() == :ask(step(7))
+}
+
+test "a refusal leaves the share alone, and a withdrawal puts it back to a half" {
+  var session = chain(16)
+  session.answer(step(8), :unsure)
+  session.answer(step(4), :unsure)
+  expect session.answer(step(16), :yes) fails :already_answered
+  expect session.withdraw(step(3)) fails :not_answered
+  expect session.next() == :ask(step(12))
+  session.withdraw(step(4))
+  expect session.next() == :ask(step(7))
+}
+
+test "an unsure counts although it wasn't asked for, or was given before" {
+  var session = chain(16)
+  session.answer(step(15), :unsure)
+  expect session.next() == :ask(step(4))
+  session.answer(step(15), :unsure)
+  expect session.next() == :ask(step(12))
+}
+
+// Returns how many questions it takes to blame the call whose argument is `fault`.
+fn questions_to_blame(
+  take session: Session<Int>,
+  fault: Int,
+  judge: fn(Call<Int>) -> Answer,
+) -> Int {
+  var questions = 0
+  conclusion = session.run(call => {
+    questions += 1
+    judge(call)
+  })
+
+  expect conclusion is :blamed(found) and found.call.arguments == [fault]
+  questions
+}
+
+// The judge knows the steps from `first` to `last` of 5,000.
+fn questions_in_chain(fault: Int, first: Int, last: Int) -> Int {
+  questions_to_blame(chain(5_000, fault), fault, call => {
+    n = call.arguments[0]
+    if n < first or n > last { :unsure } else if call.result == n { :yes } else { :no }
+  })
+}
+
+test "someone who knows only the innermost 100 of 5,000 calls gets few questions" {
+  expect questions_in_chain(60, first: 1, last: 100) == 16
+  for fault in 1..=100 { expect questions_in_chain(fault, first: 1, last: 100) <= 66 }
+}
+
+test "someone who knows only the outermost 100 of 5,000 calls gets few questions" {
+  expect questions_in_chain(4_950, first: 4_901, last: 5_000) == 18
+}
+
+// This is wrong for 12.
+fn fib(edit recording: Recording<Int>, edit cache: Map<Int, Int>, n: Int) -> Int {
+  recording.enter("fib", [n])
+  if not cache.has(n) {
+    var value = n
+    if n > 1 {
+      value = fib(edit recording, edit cache, n - 1)
+      value += fib(edit recording, edit cache, n - 2)
+    }
+
+    cache[n] = if n == 12 { value + 1 } else { value }
+  }
+
+  recording.leave(cache[n]) catch _ { panic("the call was entered") }
+  cache[n]
+}
+
+test "someone who knows Fibonacci's numbers up to the 20th of 90 gets few questions" {
+  var recording = Recording<Int>.new(), cache = Map<Int, Int>(), known: List<Int> = [0, 1]
+  _ = fib(edit recording, edit cache, 90)
+  for n in 2..=20 { known.push(known[n - 1] + known[n - 2]) }
+  questions = questions_to_blame(Session(recording), 12, call => {
+    right = known.get(call.arguments[0]) else return :unsure
+    if call.result == right { :yes } else { :no }
+  })
+
+  expect questions <= 15
+}
