@@ -11,7 +11,14 @@ data Start { function: Function, argument: Value, result: Value, leaves: Leaves 
 type Leaves = Int where 0 <= it <= 2
 
 data Node { call: Call<Int>, children: List<Int> = [] }
-data Model { nodes: List<Node>, return_order: List<Int>, answers: Map<Call<Int>, Answer> = Map() }
+
+// `place` is how far the unsure answers have moved along the series of shares.
+data Model {
+  nodes: List<Node>,
+  return_order: List<Int>,
+  answers: Map<Call<Int>, Answer> = Map(),
+  place: Int = 0,
+}
 
 // With `all_different`, no call repeats.
 fn model_of(first: Start, rest: [Start], all_different: Bool) -> Model {
@@ -127,12 +134,32 @@ fn Model.counts(self) -> Map<Call<Int>, Int> {
   counts
 }
 
+// A half, a quarter, three quarters, an eighth, seven eighths and so on.
+fn share_at(place: Int) -> F64 {
+  small = 0.5.powi((place + 3) / 2)
+  if place % 2 == 1 { small } else { 1.0 - small }
+}
+
+// How many suspects the next question should have at or beneath it.
+fn Model.aim(self) -> F64 { share_at(@place) * F64(@counts()[@lead()]) }
+
+fn Model.answer(edit self, call: Call<Int>, answer: Answer) {
+  @answers[call] = answer
+  @place = if answer == :unsure { @place + 1 } else { 0 }
+  if @place % 2 == 1 and @aim() < 1.0 { @place = 0 }
+}
+
+fn Model.withdraw(edit self, call: Call<Int>) {
+  @answers.swap_remove(call)
+  @place = 0
+}
+
 // The question that the rules call for, when the calls in `asked` have had an answer.
 fn Model.question(self, asked: Set<Call<Int>>) -> Call<Int>? {
   unasked =
     @in_return_order(@suspects()).filter(call => not asked.has(call) and not @is_wrong(call))
   counts = @counts()
-  aim = F64(counts[@lead()]) / 2.0
+  aim = @aim()
   likely = unasked.filter(call => counts.has(call))
   likely.min_by(call => (F64(counts[call]) - aim).abs()) else unasked.last()
 }
@@ -156,7 +183,7 @@ fn check_run(
     expect model.question(asked) == call
     answer = replies.get(used) else fail Tired { call }
     used += 1
-    model.answers[call] = answer
+    model.answer(call, answer)
     asked.add(call)
     answer
   }) catch tired {
@@ -181,14 +208,14 @@ test "a session keeps the rules, whatever is answered or withdrawn" (
       :reply(answer) => if session.next() is :ask(call) {
         expect not asked.has(call) and before.has(call) and not model.is_wrong(call)
         session.answer(call, answer)
-        model.answers[call] = answer
+        model.answer(call, answer)
         asked.add(call)
       }
       :volunteer(pick, answer) => {
         call = model.nodes[Int(pick) % model.nodes.size].call
         if before.has(call) and not model.is_wrong(call) {
           session.answer(call, answer)
-          model.answers[call] = answer
+          model.answer(call, answer)
           asked.add(call)
         } else {
           expect session.answer(call, answer) fails :already_answered | :not_a_suspect
@@ -197,7 +224,7 @@ test "a session keeps the rules, whatever is answered or withdrawn" (
       :withdraw(pick) => if not model.answers.is_empty() {
         call = copy model.answers.key_at(Int(pick) % model.answers.size)
         session.withdraw(call)
-        model.answers.swap_remove(call)
+        model.withdraw(call)
         expect Set.of(session.suspects()).has_all(before)
       }
       :run(replies) => check_run(edit session, edit model, edit asked, replies)
@@ -264,22 +291,41 @@ fn Model.most_suspects_after(self, call: Call<Int>) -> Int {
 // The model tries every suspect at every question, which is too slow for hundreds of calls.
 type FewStarts = List<Start> where it.size <= 100
 
-test "where no call repeats, no other question would split the suspects more evenly" (
+test "with no repeats, and unless the last answer was unsure, no question would split more evenly" (
   first: Start,
   rest: FewStarts,
   answers: List<Answer>,
 ) {
   var model = model_of(first, rest, true)
   var session = model.session()
-  for answer in answers {
+  for at, answer in answers {
     :ask(call) = session.next() else break
-    most = model.most_suspects_after(call)
-    for other in model.suspects() {
-      if model.answers.has(other) or model.is_wrong(other) { continue }
-      expect most <= model.most_suspects_after(other)
+    if answers[..at].last() != :unsure {
+      most = model.most_suspects_after(call)
+      for other in model.suspects() {
+        if model.answers.has(other) or model.is_wrong(other) { continue }
+        expect most <= model.most_suspects_after(other)
+      }
     }
 
     session.answer(call, answer)
-    model.answers[call] = answer
+    model.answer(call, answer)
   }
+}
+
+// Drawn answers are seldom unsure for long enough to reach the end of the series.
+test "someone who is unsure of all but a few calls gets the model's questions to the end" (
+  first: Start,
+  rest: FewStarts,
+  all_different: Bool,
+  known: List<(u8, Answer)>,
+) {
+  var model = model_of(first, rest, all_different), asked = Set<Call<Int>>()
+  var session = model.session(), replies = List.filled(rest.size, Answer.unsure)
+  for (at, answer) in known {
+    if at < replies.size { replies[at] = answer }
+  }
+
+  check_run(edit session, edit model, edit asked, replies)
+  expect model.question(asked) is none
 }
