@@ -1,9 +1,7 @@
 # Notes
 
 ## Open questions about the spec
-- **Should "unsure" steer the next question?** It doesn't, so the next is the best split that's
-  left, which is usually a neighbor. In a chain of 5,000 calls, a judge who knows only the innermost
-  100 gets about 4,800 questions. Moving to smaller calls would suit that judge, but wouldn't halve.
+None.
 
 ## Rules that must always hold
 1. A call is blamed only when it's known to be wrong, and all its direct calls are confirmed or
@@ -14,9 +12,10 @@
    that I trust.
 4. Withdrawing an answer restores exactly the suspects that it had cleared.
 5. If I answer every question with yes or no, and withdraw nothing, a call is blamed.
-   "Unsure" clears nothing.
-6. Each question splits the suspects as near to half as the tree allows. Where calls repeat, that's
-   by estimate.
+   "Unsure" changes which question comes next, and never which calls are suspects. The search ends
+   undecided only when nothing is left to ask.
+6. Each question comes as near to its share of the suspects as the tree allows. Where calls repeat,
+   that's by estimate. If I'm never unsure, the share is always a half. README.md has the series.
 7. A run keeps just the answers that my judge gave, and my earlier answers stand.
 8. A fault's position and direct calls are the ones that I recorded. A doubt names every suspect.
 
@@ -27,12 +26,14 @@
   is never blamed for the run that filled the cache.
 - An answer says nothing about the same function and arguments with a different result.
 - A session looks for one fault. An answer is refused for a call that's trusted or cleared.
-- If two questions split the suspects equally well, the call that returned first is asked about.
-- A shared call counts toward the half of its deepest caller, or of the first of those to return.
+- Whether the series of shares starts over is decided as each "unsure" is accepted, by the count of
+  suspects that the next question will use. If the estimate changes during a series, the series goes
+  on from where it was.
+- A shared call counts toward the share of its deepest caller, or of the first of those to return.
 - A shared call beneath a confirmed one stays a suspect, but is taken to be probably right. It
-  doesn't count toward a half, and such calls are asked about last, the latest to return first. That
-  ends once a call that returned before the confirmed one is known to be wrong. After two noes for
-  each halving of the recording's different calls, it holds only for every other question.
+  doesn't count toward a share, and such calls are asked about last, the latest to return first.
+  That ends once a call that returned before the confirmed one is known to be wrong. After two noes
+  for each halving of the recording's different calls, it holds only for every other question.
 - A call is printed with its text in quotes, and with escapes, as in `trim("a ") = "a"`.
 - A question that gets no answer, as when the judge fails, is still the next question.
 - A trusted name that's nowhere in the recording is ignored.

@@ -68,6 +68,24 @@ demo/main.stet lets you hunt for the bug in a merge sort, with undo:
     tmp/demo         # You answer.
     tmp/demo auto    # A reference sort answers.
 
+## Which question comes next
+A question aims at a share of the suspects. It's about the unasked suspect whose number of suspects,
+at or beneath it, is nearest to that share. A tie goes to the call that returned first.
+
+The share is a half, unless your last answer was "unsure". After one "unsure" it's a quarter, after
+two in a row three quarters, then an eighth, seven eighths, a sixteenth, and so on. Where the next
+small share would be less than one suspect, the series starts over at a half.
+
+Every accepted "unsure" counts, whether or not it's about the call that was asked. An accepted yes,
+no or withdrawal puts the share back to a half. A refusal changes nothing, and nor does a judge who
+fails.
+
+Where calls repeat, the suspects are counted by an estimate. A shared call beneath a confirmed one
+is taken to be probably right, and is asked about last.
+
+"Unsure" clears nothing, and the search ends undecided only when nothing is left to ask. So if you
+can't judge the calls around the fault, you may still be asked about every call that you can't judge.
+
 ## How many questions
 | Recording | Questions | Time for all of them |
 |-|-|-|
@@ -84,7 +102,8 @@ The tests' cached 30 by 30 edit distance takes about 20, and up to 40. A fault t
 one is hidden more often. It takes up to 50 there, and about 100 in a table of 200 by 200, where
 the most in a sample was 173.
 
-An unsure answer clears nothing, so a judge who is unsure of most calls may be asked about them all.
+If you can judge only the innermost 100 calls of a chain of 5,000, a fault in the 60th takes 16
+questions, and one in any of the 100 takes at most 66.
 
 ## What's proved
 All of this is proved of Recording and Session. A call that repeats stands for the first of its runs

@@ -1,5 +1,6 @@
-// The search itself, on numbered calls. It stores only what is known about each call, and works out
-// the suspects from that, so they don't depend on the order of the answers.
+// The search itself, on numbered calls. It works out the suspects from what is known about each
+// call, so they don't depend on the order of the answers. Only the share that a question aims at
+// does.
 
 part proofs/search
 
@@ -24,11 +25,24 @@ Refusal is Shown {
 
 pub type Move = ask(Size) | blame(Size) | undecided(Size)
 
+// The part of the suspects that a question should have at or beneath it.
+data Share { numerator: Size, denominator: Size } where 0 < numerator < denominator
+
+const half = Share { numerator: 1, denominator: 2 }
+
+// Gives this share of `total` in quarters. One that falls between two halves is put midway between
+// them, so the same whole numbers are nearest to it, and the rounding makes no new tie.
+fn Share.in_quarters(self, total: Size) -> Int {
+  halves = 2 * i128(total) * @numerator
+  2 * Int(halves / @denominator) + if halves % @denominator == 0 { 0 } else { 1 }
+}
+
 // `callees[call]` has the direct calls of `call`. `root` is the outermost call.
 pub type Search {
   pub readonly callees: List<List<Size>>,
   pub readonly marks: List<Mark>,
   pub readonly root: Size,
+  share: Share = half,
 }
   claim @marks.size == @callees.size and @root < @marks.size and @marks[@root] == :answered(:no)
   claim is_ordered(@callees)
@@ -165,7 +179,7 @@ fn Search.depths(self, first: Size, lead: Size, in_play: [Bool]) -> List<Int> {
 // search where calls are shared.
 fn Search.weights(self, first: Size, lead: Size, in_play: [Bool]) -> List<Int> {
   require lead < @marks.size, in_play.size == @marks.size
-  claim result.size == @marks.size and every weight in result { weight >= 0 }
+  claim result.size == @marks.size and every weight in result { 0 <= weight <= @marks.size }
 
   depths = @depths(first, lead, in_play)
   var weights = List.filled(in_play.size, 0), is_counted = @probably_right(first, lead)
@@ -194,10 +208,22 @@ fn Search.weights(self, first: Size, lead: Size, in_play: [Bool]) -> List<Int> {
   weights
 }
 
-// Returns the unasked suspect that leaves the fewest suspects after its less helpful answer. "No"
-// leaves the call's weight, and "yes" leaves the rest. A tie goes to the call that returned first.
-// Calls that weigh nothing come last, from the lead down, since confirming its own calls ends the
-// search.
+// The share that follows an "unsure". The series is a half, a quarter, three quarters, an eighth,
+// seven eighths and so on, and starts over where the next small share is less than one suspect.
+fn Search.next_share(self, in_play: [Bool]) -> Share {
+  require in_play.size == @marks.size
+
+  parts = @share.denominator
+  if @share.numerator < parts - 1 { return Share { numerator: parts - 1, denominator: parts } }
+
+  lead = @lead()
+  total = @weights(0, lead, in_play)[lead]
+  if total < 2 * parts { half } else { Share { numerator: 1, denominator: 2 * parts } }
+}
+
+// Returns the unasked suspect whose weight is nearest to the share. A tie goes to the call that
+// returned first. Calls that weigh nothing come last, from the lead down, since confirming its own
+// calls ends the search.
 fn Search.best_question(self, in_play: [Bool]) -> Size? {
   require in_play.size == @marks.size
   claim if result is some(call) {
@@ -211,14 +237,15 @@ fn Search.best_question(self, in_play: [Bool]) -> Size? {
   first = try in_play.find(true)
   lead = @lead()
   weights = @weights(first, lead, in_play)
-  total = weights[lead]
-  var best: Size? = none, fewest_left = 0
+  aim = @share.in_quarters(weights[lead])
+  farthest = Int.max_value()
+  var best: Size? = none, nearest = farthest
   for call in first..in_play.size {
     if not in_play[call] or @marks[call] != :unasked { continue }
-    left = max(weights[call], total - weights[call])
-    if best is none or left < fewest_left or fewest_left == total {
+    distance = if weights[call] == 0 { farthest } else { (4 * weights[call] - aim).abs() }
+    if distance < nearest or nearest == farthest {
       best = call
-      fewest_left = left
+      nearest = distance
     }
   }
 
@@ -287,9 +314,11 @@ pub fn Search.answer(edit self, call: Size, answer: Answer) fails Refusal {
 
   proof lead_decides(@callees, @marks, @lead())
   if @marks[call] is :answered(:yes | :no) { fail :already_answered }
-  if @marks[call] == :trusted or not @calls_in_play()[call] { fail :not_a_suspect }
+  in_play = @calls_in_play()
+  if @marks[call] == :trusted or not in_play[call] { fail :not_a_suspect }
   @marks[call] = :answered(answer)
   proof answer_keeps_trail(@callees, old @marks, @marks, call)
+  @share = if answer == :unsure { @next_share(in_play) } else { half }
 }
 
 // The call doesn't go back to being unasked, since nothing is asked about twice.
@@ -313,6 +342,7 @@ pub fn Search.withdraw(edit self, call: Size) fails Refusal {
 
   if call == @root or @marks[call] is not :answered(_) { fail :not_answered }
   @marks[call] = :withdrawn
+  @share = half
   proof knowing_less_keeps_suspects(@callees, @marks, old @marks)
 }
 
