@@ -85,8 +85,26 @@ fn check(
   if found.call.arguments != fault or questions > most_questions { fail Miss { shape } }
 }
 
+// The judge knows only the innermost 100 calls of a million. The 26th share is the first that's
+// small enough to reach them, and its 61 suspects take 6 halvings.
+fn check_unsure() {
+  start = Clock.monotonic()
+  var session = Session(chain(1_000_000, 59)), questions = 0
+  conclusion = session.run(call => {
+    questions += 1
+    n = call.arguments[0]
+    if n >= 100 { :unsure } else if call.result == n { :yes } else { :no }
+  })
+
+  shape = "chain, mostly unsure"
+  Console.print("{shape}: {questions} questions, {(Clock.monotonic() - start).ms()} ms")
+  :blamed(found) = conclusion else fail Miss { shape }
+  if found.call.arguments != [59] or questions > 26 + 6 { fail Miss { shape } }
+}
+
 fn main() {
   check("chain", chain(1_000_000, 314_159), [314_159], 20, arguments => arguments[0])
+  check_unsure()
 
   var balanced = Recording<Int>.new()
   _ = total(edit balanced, 0, 500_000, false, 314_159)

@@ -329,3 +329,36 @@ test "someone who is unsure of all but a few calls gets the model's questions to
   check_run(edit session, edit model, edit asked, replies)
   expect model.question(asked) is none
 }
+
+// Records f(n), which calls f(n - 1) and f(n - 2) unless it has been cached.
+fn Model.add_cached(edit self, n: Int, is_cached: Bool = false) -> Int {
+  at = @nodes.size
+  @nodes.push(Node { call: cached_call(n) })
+  if n > 1 and not is_cached {
+    children = [@add_cached(n - 1), @add_cached(n - 2, is_cached: n > 2)]
+    @nodes[at].children.extend(children)
+  }
+
+  @return_order.push(at)
+  at
+}
+
+fn cached_call(n: Int) -> Call<Int> { Call { function: "f", arguments: [n], result: 0 } }
+
+// After this many noes, the calls beneath the confirmed one are counted for only every other
+// question. So the series can be long enough for one count, and too long for the next.
+test "the series keeps its order while the estimate of the suspects swings" {
+  var model = Model { nodes: [], return_order: [] }, asked = Set<Call<Int>>()
+  _ = model.add_cached(50)
+  var session = model.session(), answers = List<(Int, Answer)>()
+  for n in reverse 36..50 { answers.push((n, :no)) }
+  answers.push((each(10, 21, 22, 29, 30, 34), :yes))
+  for (n, answer) in answers {
+    session.answer(cached_call(n), answer)
+    model.answer(cached_call(n), answer)
+    asked.add(cached_call(n))
+  }
+
+  check_run(edit session, edit model, edit asked, List.filled(35, Answer.unsure))
+  expect session.next() is :done(:undecided(doubt)) and doubt.unsettled.size == 35
+}

@@ -54,6 +54,17 @@ test "an unsure counts although it wasn't asked for, or was given before" {
   expect session.next() == :ask(step(12))
 }
 
+data Tired {}
+
+test "a judge who fails leaves the share alone" {
+  var session = chain(16)
+  expect session.run(call => if call == step(12) { fail Tired {} } else { :unsure }) fails Tired {}
+  expect session.run(_ => fail Tired {}) fails Tired {}
+  expect session.next() == :ask(step(12))
+  session.answer(step(12), :unsure)
+  expect session.next() == :ask(step(2))
+}
+
 // Returns how many questions it takes to blame the call whose argument is `fault`.
 fn questions_to_blame(
   take session: Session<Int>,
