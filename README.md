@@ -84,7 +84,8 @@ Where calls repeat, the suspects are counted by an estimate. A shared call benea
 is taken to be probably right, and is asked about last.
 
 "Unsure" clears nothing, and the search ends undecided only when nothing is left to ask. So if you
-can't judge the calls around the fault, you may still be asked about every call that you can't judge.
+can't judge the calls around the fault, you may still be asked about every call that you can't
+judge.
 
 ## How many questions
 | Recording | Questions | Time for all of them |
@@ -122,7 +123,11 @@ to return, so its direct calls are that run's.
 - Any answer can be withdrawn. That loses no suspect, and leaves the suspects as they'd be if it had
   never been given.
 - An answer never adds a suspect, and an unsure one removes none. A refusal gives the right reason,
-  and changes no answer and no suspect.
+  and changes nothing, so the next question is the same.
+- The share starts at a half, and is a half again after each accepted yes, no or withdrawal.
+- Given a share and each call's count of suspects, the call that's picked is the nearest to the
+  share, or the first to return of those that tie. One whose count is zero comes last. Working out
+  the counts, and the shares that follow an "unsure", is only tested.
 - `suspects()` lists every suspect once, and nothing else.
 - A run never gives its judge the same call twice, or one that was answered before. It keeps each
   answer as the judge gave it, and changes no other. That holds if the judge fails too, and the
@@ -140,8 +145,10 @@ to return, so its direct calls are that run's.
   memory runs out. For `enter`, `leave` and `run`, the proofs are about calls that return or fail.
 
 ## What's only tested
-- That questions halve the search. Where no call repeats, tests on generated trees find no question
-  that would split the suspects more evenly.
+- The counts of suspects, and the series of shares. On generated trees, with any answers, refusals,
+  withdrawals and failing judges, each question is the one that a slow model asks.
+- That questions halve the search. Where no call repeats and the last answer wasn't "unsure", tests
+  on generated trees find no question that would split the suspects more evenly.
 - Where calls repeat, the split is an estimate, and tests limit the number of questions. They put
   the fault in every call of a Fibonacci ladder, a change-making table, a 30 by 30 grid and an edit
   distance, and in 408 calls of a 100 by 100 grid. They also draw loops that read a table's cells,

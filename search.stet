@@ -63,7 +63,7 @@ pub fn Search.new(take callees: List<List<Size>>, is_trusted: [Bool], root: Size
     every callee in callees[call] { callee < call }
   }
 
-  claim result.callees == old callees and result.root == root
+  claim result.callees == old callees and result.root == root and result.share == half
   claim every call in 0..is_trusted.size {
     call == root or result.marks[call] == if is_trusted[call] { Mark.trusted } else { Mark.unasked }
   }
@@ -234,6 +234,15 @@ fn Search.best_question(self, in_play: [Bool]) -> Size? {
     every call in 0..@marks.size { not in_play[call] or @marks[call] != :unasked }
   }
 
+  claim if result is some(call) and in_play.find(true) is some(from) {
+    counts = @weights(from, @lead(), in_play)
+    every other in 0..@marks.size {
+      if in_play[other] and @marks[other] == :unasked {
+        is_asked_first(@share, counts, counts[@lead()], call, other)
+      }
+    }
+  }
+
   first = try in_play.find(true)
   lead = @lead()
   weights = @weights(first, lead, in_play)
@@ -241,8 +250,23 @@ fn Search.best_question(self, in_play: [Bool]) -> Size? {
   farthest = Int.max_value()
   var best: Size? = none, nearest = farthest
   for call in first..in_play.size {
+    invariant if best is some(chosen) {
+      chosen < call
+        and nearest
+          == if weights[chosen] == 0 { farthest } else { (4 * weights[chosen] - aim).abs() }
+    } else {
+      nearest == farthest
+    }
+
+    invariant every other in 0..call {
+      if in_play[other] and @marks[other] == :unasked {
+        best is some(chosen) and is_asked_first(@share, weights, weights[lead], chosen, other)
+      }
+    }
+
     if not in_play[call] or @marks[call] != :unasked { continue }
     distance = if weights[call] == 0 { farthest } else { (4 * weights[call] - aim).abs() }
+    proof quarters_keep_order(@share, weights[lead], weights[call], weights[best else call])
     if distance < nearest or nearest == farthest {
       best = call
       nearest = distance
@@ -293,6 +317,7 @@ pub fn Search.answer(edit self, call: Size, answer: Answer) fails Refusal {
     == (is_suspect(@callees, old @marks, call) and (old @marks)[call] is not :answered(:yes | :no))
   claim @marks
     == if succeeds { (old @marks).with_item_at(call, :answered(answer)) } else { old @marks }
+  claim if fails { identical(self, old self) } else { answer == :unsure or @share == half }
 
   // An answer never adds a suspect, and an unsure one removes none.
   claim every other in 0..@marks.size {
@@ -328,6 +353,7 @@ pub fn Search.withdraw(edit self, call: Size) fails Refusal {
 
   claim succeeds == (call != @root and (old @marks)[call] is :answered(_))
   claim @marks == if succeeds { (old @marks).with_item_at(call, :withdrawn) } else { old @marks }
+  claim if fails { identical(self, old self) } else { @share == half }
 
   // No suspect is lost, and those that come back are just the ones that this answer had cleared.
   claim every other in 0..@marks.size {
@@ -353,6 +379,20 @@ pub spec fn is_ordered(callees: [List<Size>]) -> Bool {
   every call in 0..callees.size {
     every callee in callees[call] { callee < call }
   }
+}
+
+// How far `weight` is from a share of `total`, times the share's denominator so that it's exact.
+spec fn distance_from(share: Share, total: Int, weight: Int) -> Int {
+  (weight * share.denominator - total * share.numerator).abs()
+}
+
+// Whether `call` is `other`, or is to be asked about before it.
+spec fn is_asked_first(share: Share, weights: [Int], total: Int, call: Int, other: Int) -> Bool {
+  if not (0 <= call < weights.size and 0 <= other < weights.size) { return false }
+  if weights[other] == 0 { return weights[call] != 0 or call >= other }
+  own = distance_from(share, total, weights[call])
+  others = distance_from(share, total, weights[other])
+  weights[call] != 0 and (own < others or (own == others and call <= other))
 }
 
 // Whether `to` is `from`, or is beneath it by a way that has no confirmed call.

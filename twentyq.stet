@@ -124,6 +124,7 @@ pub fn Session.answer(edit self, call: Call<V>, answer: Answer) fails Refusal {
   claim (fails :not_recorded) == ((old self).mark(call) is none)
   claim (fails :already_answered) == ((old self).mark(call) is some(:answered(:yes | :no)))
   claim never (fails :not_answered)
+  claim if fails { identical(self, old self) }
   claim every other: Call<V> {
     @mark(other)
       == if succeeds and other == call {
@@ -160,6 +161,7 @@ pub fn Session.withdraw(edit self, call: Call<V>) fails Refusal {
     if (old self).mark(call) is none { fails :not_recorded } else { fails :not_answered }
   }
 
+  claim if fails { identical(self, old self) }
   claim every other: Call<V> {
     @mark(other)
       == if succeeds and other == call { some(Mark.withdrawn) } else { (old self).mark(other) }

@@ -130,3 +130,15 @@ spec fn are_uncounted(uncounted: [Int], weights: [Int], is_counted: [Bool]) -> B
       uncounted[call] >= 0 and (is_counted[call] or uncounted[call] == weights[call])
     }
 }
+
+// Rounding the aim doesn't change which of two weights is nearer to it, or whether they tie.
+proof fn quarters_keep_order(share: Share, total: Size, a: Int, b: Int) {
+  spec aim = share.in_quarters(total)
+  claim ((4 * a - aim).abs() < (4 * b - aim).abs())
+    == (distance_from(share, total, a) < distance_from(share, total, b))
+  claim ((4 * a - aim).abs() == (4 * b - aim).abs())
+    == (distance_from(share, total, a) == distance_from(share, total, b))
+
+  prove (aim < 2 * (a + b)) == (2 * total * share.numerator < (a + b) * share.denominator)
+  prove (aim > 2 * (a + b)) == (2 * total * share.numerator > (a + b) * share.denominator)
+}
