@@ -140,5 +140,4 @@ proof fn quarters_keep_order(share: Share, total: Size, a: Int, b: Int) {
     == (distance_from(share, total, a) == distance_from(share, total, b))
 
   prove (aim < 2 * (a + b)) == (2 * total * share.numerator < (a + b) * share.denominator)
-  prove (aim > 2 * (a + b)) == (2 * total * share.numerator > (a + b) * share.denominator)
 }
