@@ -1,7 +1,10 @@
 # Notes
 
 ## Open questions about the spec
-None.
+- Should the grounds be a field of `Fault`? The ticket says that a fault lists its grounds, and also
+  that a program with no notebook works unchanged. A new field would break one that builds a `Fault`
+  to compare with, as one of our tests does, or takes one apart. So they're listed by
+  `session.grounds(fault)`, for as long as the session blames that fault.
 
 ## Rules that must always hold
 1. A call is blamed only when it's known to be wrong, and all its direct calls are confirmed or
@@ -9,19 +12,24 @@ None.
 2. If my answers are true and my trust is deserved, the blamed call really did get only right
    results from its calls.
 3. I'm never asked twice about the same function, arguments and result, and never about a function
-   that I trust.
-4. Withdrawing an answer restores exactly the suspects that it had cleared.
-5. If I answer every question with yes or no, and withdraw nothing, a call is blamed.
+   that I trust or a call that's in my notebook.
+4. Withdrawing an answer leaves the suspects as they'd be if it had never been given. It can lose a
+   suspect only by making it trusted again, or by handing the search to a waiting no.
+5. If every answer, carried or new, is yes or no, and none is withdrawn, a call is blamed.
    "Unsure" changes which question comes next, and never which calls are suspects. The search ends
    undecided only when nothing is left to ask.
 6. Each question comes as near to its share of the suspects as the tree allows. Where calls repeat,
    that's by estimate. If I'm never unsure, the share is always a half. README.md has the series.
 7. A run keeps just the answers that my judge gave, and my earlier answers stand.
 8. A fault's position and direct calls are the ones that I recorded. A doubt names every suspect.
+9. No answer is lost or invented. A session started from another's notebook, with the same recording
+   and trust, has the same suspects and the same notebook.
+10. A fault's grounds alone, as the notebook for the same recording and trust, get the same call
+    blamed with no question.
 
 ## Other rules
-- The outermost call is wrong by assumption. That can't be withdrawn, and it's the one call that
-  can be blamed although its function is trusted.
+- The outermost call is wrong by assumption. That can't be withdrawn, and like a carried no, it
+  lets the call be blamed although its function is trusted.
 - A call that repeats is one suspect, and stands for the first of its runs to return, so a cache hit
   is never blamed for the run that filled the cache.
 - An answer says nothing about the same function and arguments with a different result.
@@ -32,11 +40,15 @@ None.
 - A shared call counts toward the share of its deepest caller, or of the first of those to return.
 - A shared call beneath a confirmed one stays a suspect, but is taken to be probably right. It
   doesn't count toward a share, and such calls are asked about last, the latest to return first.
-  That ends once a call that returned before the confirmed one is known to be wrong. After two noes
-  for each halving of the recording's different calls, it holds only for every other question.
+  That ends once the search follows a no that returned before the confirmed one. After two noes for
+  each halving of the recording's different calls, it holds only for every other question. Carried
+  noes for recorded calls count toward that, even while they wait.
 - A call is printed with its text in quotes, and with escapes, as in `trim("a ") = "a"`.
 - A question that gets no answer, as when the judge fails, is still the next question.
 - A trusted name that's nowhere in the recording is ignored.
+- An entry that both lists the outermost call a second time and says yes to it is refused as a
+  second listing.
+- A carried unsure for a trusted call can be withdrawn. The call stays trusted.
 
 ### Settled by the owner
 - A withdrawn question isn't asked again. If the search can't finish without its answer, it ends as
