@@ -6,6 +6,15 @@ part proofs/search
 
 pub type Answer = yes | no | unsure
 
+// The last thing that was said about a call.
+pub type Verdict = yes | no | unsure | withdrawn
+
+pub table verdict_of(answer: Answer) -> Verdict {
+  :yes    => :yes
+  :no     => :no
+  :unsure => :unsure
+}
+
 // What is known about a call's result.
 pub type Mark = unasked | trusted | answered(Answer) | withdrawn
 

@@ -5,6 +5,7 @@
 
 pub module
 
+import ./notebook
 import ./recording
 import ./search { Search }
 
@@ -17,6 +18,10 @@ pub type NotATree = recording.NotATree
 // Whether a call's result is right for its arguments: yes, no or unsure.
 pub type Answer = search.Answer
 pub type Refusal = search.Refusal
+
+// One line of a notebook: a call, with yes, no, unsure or withdrawn.
+pub type Entry<V: Key + Copy + Owned> = notebook.Entry<V>
+pub type Verdict = search.Verdict
 
 // A call that returned a wrong result, although each of its direct calls is confirmed or trusted.
 pub data Fault<V: Key + Copy + Owned> {
@@ -34,12 +39,21 @@ pub data Doubt<V: Key + Copy + Owned> { wrong: Call<V>, unsettled: List<Call<V>>
 pub type Conclusion<V: Key + Copy + Owned> = blamed(Fault<V>) | undecided(Doubt<V>)
 pub type Step<V: Key + Copy + Owned> = ask(Call<V>) | done(Conclusion<V>)
 
+// An accepted answer or withdrawal. It has the call's number, so that answering copies no
+// arguments.
+data Change { number: Size, verdict: Verdict }
+
 // One search for one fault. A call's number in `search` is its position in `tree.runs`.
-pub type Session<V: Key + Copy + Owned> { tree: recording.Tree<V>, search: Search }
+pub type Session<V: Key + Copy + Owned> {
+  tree: recording.Tree<V>,
+  search: Search,
+  changes: List<Change> = [],
+}
   claim @tree.runs.size == @search.marks.size and @tree.root == @search.root
   claim every number in 0..@tree.runs.size {
     @tree.runs.value_at(number).callees == @search.callees[number]
   }
+  claim every change in @changes { change.number < @tree.runs.size }
   claim every method { identical(@tree, old @tree) }
 
 // Starts a search on a recording whose outermost call returned a wrong result. `trusted` names the
@@ -149,7 +163,9 @@ pub fn Session.answer(edit self, call: Call<V>, answer: Answer) fails Refusal {
     if fails or answer == :unsure { @is_suspect(other) == (old self).is_suspect(other) }
   }
 
-  @search.answer(@tree.runs.position(call) else fail :not_recorded, answer)
+  number = @tree.runs.position(call) else fail :not_recorded
+  @search.answer(number, answer)
+  @changes.push(Change { number, verdict: search.verdict_of(answer) })
 }
 
 // Takes back an answer, however old, and leaves the suspects as they'd be if it had never been
@@ -181,7 +197,9 @@ pub fn Session.withdraw(edit self, call: Call<V>) fails Refusal {
     if fails { @is_suspect(other) == (old self).is_suspect(other) }
   }
 
-  @search.withdraw(@tree.runs.position(call) else fail :not_recorded)
+  number = @tree.runs.position(call) else fail :not_recorded
+  @search.withdraw(number)
+  @changes.push(Change { number, verdict: :withdrawn })
 }
 
 // Puts each question to `judge`, until there are none left. If `judge` fails, the answers so far
@@ -259,6 +277,16 @@ pub fn Session.suspects(self) -> List<Call<V>> {
   }
 
   @calls(@search.suspects())
+}
+
+// Has one entry for each call that was answered for. An accepted answer or withdrawal replaces its
+// call's entry, and puts it last.
+pub fn Session.notebook(self) -> List<Entry<V>> {
+  notebook.latest(@changes.map(change => @entry(change.number, change.verdict)))
+}
+
+fn Session.entry(self, number: Size, verdict: Verdict) -> Entry<V> {
+  Entry { call: @tree.runs.key_at(number), verdict }
 }
 
 fn Session.calls(self, numbers: [Size]) -> List<Call<V>> {

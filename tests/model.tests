@@ -1,5 +1,5 @@
 // Compares sessions on generated trees with a slow model that keeps the whole tree.
-import twentyq { Answer, Call, Recording, Session }
+import twentyq { Answer, Call, Entry, Recording, Session, Verdict }
 
 // There are few functions and values, so that calls often repeat, even inside themselves.
 type Function = f | g | library
@@ -17,6 +17,7 @@ data Model {
   nodes: List<Node>,
   return_order: List<Int>,
   answers: Map<Call<Int>, Answer> = Map(),
+  notebook: List<Entry<Int>> = [],
   place: Int = 0,
 }
 
@@ -143,13 +144,20 @@ fn share_at(place: Int) -> F64 {
 // How many suspects the next question should have at or beneath it.
 fn Model.aim(self) -> F64 { share_at(@place) * F64(@counts()[@lead()]) }
 
+fn Model.write(edit self, call: Call<Int>, verdict: Verdict) {
+  @notebook.retain(entry => entry.call != call)
+  @notebook.push(Entry { call, verdict })
+}
+
 fn Model.answer(edit self, call: Call<Int>, answer: Answer) {
+  @write(call, Verdict.from_name(answer.name) else panic("every answer is a verdict"))
   @answers[call] = answer
   @place = if answer == :unsure { @place + 1 } else { 0 }
   if @place % 2 == 1 and @aim() < 1.0 { @place = 0 }
 }
 
 fn Model.withdraw(edit self, call: Call<Int>) {
+  @write(call, :withdrawn)
   @answers.swap_remove(call)
   @place = 0
 }
@@ -231,6 +239,7 @@ test "a session keeps the rules, whatever is answered or withdrawn" (
     }
 
     expect session.suspects() == model.in_return_order(model.suspects())
+    expect session.notebook() == model.notebook
     check_next_step(session, model, asked)
   }
 }
