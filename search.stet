@@ -18,6 +18,18 @@ pub table verdict_of(answer: Answer) -> Verdict {
 // What is known about a call's result.
 pub type Mark = unasked | trusted | answered(Answer) | withdrawn
 
+// The root's result is wrong, or there would be no search. That outweighs any trust in it, and so
+// does a yes or a no for any other call.
+pub table mark_of(is_root: Bool, is_trusted: Bool, verdict: Verdict?) -> Mark {
+  true  | _     | _                => :answered(:no)
+  false | _     | some(:yes)       => :answered(:yes)
+  false | _     | some(:no)        => :answered(:no)
+  false | true  | _                => :trusted
+  false | false | some(:unsure)    => :answered(:unsure)
+  false | false | some(:withdrawn) => :withdrawn
+  false | false | none             => :unasked
+}
+
 // Why an answer can't be given or withdrawn.
 pub type Refusal = not_recorded | already_answered | not_a_suspect | not_answered
 
@@ -49,54 +61,78 @@ fn Share.in_quarters(self, total: Size) -> Int {
 // `callees[call]` has the direct calls of `call`. `root` is the outermost call.
 pub type Search {
   pub readonly callees: List<List<Size>>,
+  pub readonly is_trusted: List<Bool>,
+  pub readonly verdicts: List<Verdict?>,
   pub readonly marks: List<Mark>,
   pub readonly root: Size,
+  has_carried_no: Bool,
   share: Share = half,
 }
   claim @marks.size == @callees.size and @root < @marks.size and @marks[@root] == :answered(:no)
   claim is_ordered(@callees)
-  claim is_one_trail(@callees, @marks)
+  claim @has_carried_no or is_one_trail(@callees, @marks)
+  claim @is_trusted.size == @marks.size and @verdicts.size == @marks.size
+  claim every call in 0..@marks.size {
+    @marks[call] == mark_of(call == @root, @is_trusted[call], @verdicts[call])
+  }
 
   // Only an unasked call is asked about, and no call ever becomes unasked again.
   claim every method {
-    identical(@callees, old @callees) and @root == old @root and every call in 0..@marks.size {
-      (@marks[call] != :unasked or (old @marks)[call] == :unasked)
-        and (@marks[call] == :trusted) == ((old @marks)[call] == :trusted)
-    }
+    identical(@callees, old @callees)
+      and @root == old @root
+      and @is_trusted == old @is_trusted
+      and every call in 0..@marks.size {
+        @marks[call] != :unasked or (old @marks)[call] == :unasked
+      }
   }
 
-// The root's result is wrong, or there would be no search. That outweighs any trust in it.
-pub fn Search.new(take callees: List<List<Size>>, is_trusted: [Bool], root: Size) -> Search {
-  require is_trusted.size == callees.size and root < callees.size
+// `verdicts` has what's carried over from earlier searches.
+pub fn Search.new(
+  take callees: List<List<Size>>,
+  take is_trusted: List<Bool>,
+  take verdicts: List<Verdict?>,
+  root: Size,
+) -> Search {
+  require is_trusted.size == callees.size and verdicts.size == callees.size and root < callees.size
   require every call in 0..callees.size {
     every callee in callees[call] { callee < call }
   }
 
   claim result.callees == old callees and result.root == root and result.share == half
-  claim every call in 0..is_trusted.size {
-    call == root or result.marks[call] == if is_trusted[call] { Mark.trusted } else { Mark.unasked }
-  }
+  claim result.is_trusted == old is_trusted and result.verdicts == old verdicts
 
-  var marks = is_trusted.map(trusted => if trusted { Mark.trusted } else { Mark.unasked })
-  marks[root] = :answered(:no)
-  Search { callees, marks, root }
+  marks =
+    List.filled_by(callees.size, call => mark_of(call == root, is_trusted[call], verdicts[call]))
+  has_carried_no = verdicts.has(some(:no))
+  Search { callees, is_trusted, verdicts, marks, root, has_carried_no }
 }
 
-// The innermost call that's known to be wrong. The fault is in it, or beneath it.
+// The no that the search follows: the first to return, of those that the root reaches without
+// passing through a confirmed call. There is a fault in it, or beneath it.
 fn Search.lead(self) -> Size {
   claim result < @marks.size and @marks[result] == :answered(:no)
-  claim every call in 0..result { @marks[call] != :answered(:no) }
+  claim is_lead(@callees, @marks, @root, result)
 
-  @marks.find(:answered(:no)) else panic("the root is always marked wrong")
+  // Only a carried no can be out of the root's reach, so other searches are spared this sweep.
+  if not @has_carried_no {
+    return @marks.find(:answered(:no)) else panic("the root is always marked wrong")
+  }
+
+  is_reached = @calls_in_play(@root)
+  for call in 0..@root {
+    if is_reached[call] and @marks[call] == :answered(:no) { return call }
+  }
+
+  @root
 }
 
-// Says of each call whether the lead reaches it without passing through a confirmed call. The
+// Says of each call whether `lead` reaches it without passing through a confirmed call. The
 // search passes through trusted calls, since those may call back into code that isn't trusted.
-fn Search.calls_in_play(self) -> List<Bool> {
+fn Search.calls_in_play(self, lead: Size) -> List<Bool> {
+  require lead < @marks.size
   claim result.size == @marks.size
-  claim every call in 0..@marks.size { result[call] == reaches(@callees, @marks, @lead(), call) }
+  claim every call in 0..@marks.size { result[call] == reaches(@callees, @marks, lead, call) }
 
-  lead = @lead()
   var in_play = List.filled(@marks.size, false)
   in_play[lead] = true
   for caller in reverse 0..lead + 1 {
@@ -134,7 +170,7 @@ pub fn Search.suspects(self) -> List<Size> {
 
   proof lead_decides(@callees, @marks, @lead())
   var suspects = List<Size>()
-  for call, is_in_play in @calls_in_play() {
+  for call, is_in_play in @calls_in_play(@lead()) {
     if is_in_play and @marks[call] != :trusted { suspects.push(call) }
   }
 
@@ -233,8 +269,8 @@ fn Search.next_share(self, in_play: [Bool]) -> Share {
 // Returns the unasked suspect whose weight is nearest to the share. A tie goes to the call that
 // returned first. Calls that weigh nothing come last, from the lead down, since confirming its own
 // calls ends the search.
-fn Search.best_question(self, in_play: [Bool]) -> Size? {
-  require in_play.size == @marks.size
+fn Search.best_question(self, lead: Size, in_play: [Bool]) -> Size? {
+  require lead < @marks.size, in_play.size == @marks.size
   claim if result is some(call) {
     call < @marks.size and in_play[call] and @marks[call] == :unasked
   }
@@ -244,16 +280,15 @@ fn Search.best_question(self, in_play: [Bool]) -> Size? {
   }
 
   claim if result is some(call) and in_play.find(true) is some(from) {
-    counts = @weights(from, @lead(), in_play)
+    counts = @weights(from, lead, in_play)
     every other in 0..@marks.size {
       if in_play[other] and @marks[other] == :unasked {
-        is_asked_first(@share, counts, counts[@lead()], call, other)
+        is_asked_first(@share, counts, counts[lead], call, other)
       }
     }
   }
 
   first = try in_play.find(true)
-  lead = @lead()
   weights = @weights(first, lead, in_play)
   aim = @share.in_quarters(weights[lead])
   farthest = Int.max_value()
@@ -313,8 +348,8 @@ pub fn Search.next(self) -> Move {
   }
 
   proof lead_decides(@callees, @marks, @lead())
-  if @best_question(@calls_in_play()) is some(call) { return :ask(call) }
   lead = @lead()
+  if @best_question(lead, @calls_in_play(lead)) is some(call) { return :ask(call) }
   if @suspects().all(call => call == lead) { :blame(lead) } else { :undecided(lead) }
 }
 
@@ -348,8 +383,9 @@ pub fn Search.answer(edit self, call: Size, answer: Answer) fails Refusal {
 
   proof lead_decides(@callees, @marks, @lead())
   if @marks[call] is :answered(:yes | :no) { fail :already_answered }
-  in_play = @calls_in_play()
+  in_play = @calls_in_play(@lead())
   if @marks[call] == :trusted or not in_play[call] { fail :not_a_suspect }
+  @verdicts[call] = verdict_of(answer)
   @marks[call] = :answered(answer)
   proof answer_keeps_trail(@callees, old @marks, @marks, call)
   @share = if answer == :unsure { @next_share(in_play) } else { half }
@@ -360,8 +396,14 @@ pub fn Search.withdraw(edit self, call: Size) fails Refusal {
   require call < @marks.size
   spec never_given = (old @marks).with_item_at(call, :unasked)
 
-  claim succeeds == (call != @root and (old @marks)[call] is :answered(_))
-  claim @marks == if succeeds { (old @marks).with_item_at(call, :withdrawn) } else { old @marks }
+  claim succeeds == (call != @root and (old @verdicts)[call] is some(:yes | :no | :unsure))
+  claim @marks
+    == if succeeds {
+      (old @marks).with_item_at(call, if @is_trusted[call] { :trusted } else { :withdrawn })
+    } else {
+      old @marks
+    }
+
   claim if fails { identical(self, old self) } else { @share == half }
 
   // No suspect is lost, and those that come back are just the ones that this answer had cleared.
@@ -375,8 +417,9 @@ pub fn Search.withdraw(edit self, call: Size) fails Refusal {
     }
   }
 
-  if call == @root or @marks[call] is not :answered(_) { fail :not_answered }
-  @marks[call] = :withdrawn
+  if call == @root or @verdicts[call] is not some(:yes | :no | :unsure) { fail :not_answered }
+  @verdicts[call] = :withdrawn
+  @marks[call] = if @is_trusted[call] { :trusted } else { :withdrawn }
   @share = half
   proof knowing_less_keeps_suspects(@callees, @marks, old @marks)
 }
@@ -413,6 +456,16 @@ pub spec fn reaches(callees: [List<Size>], marks: [Mark], from: Int, to: Int) ->
     or (marks[to] != :answered(:yes) and any caller in to + 1..from + 1 {
       callees[caller].any(callee => callee == to) and reaches(callees, marks, from, caller)
     })
+}
+
+// Whether `lead` is the first to return of the wrong calls that `root` reaches.
+pub spec fn is_lead(callees: [List<Size>], marks: [Mark], root: Int, lead: Int) -> Bool {
+  0 <= lead < marks.size
+    and marks[lead] == :answered(:no)
+    and reaches(callees, marks, root, lead)
+    and every call in 0..lead {
+      marks[call] != :answered(:no) or not reaches(callees, marks, root, call)
+    }
 }
 
 // A suspect isn't trusted, and every call that's known to be wrong reaches it.

@@ -1,11 +1,22 @@
 // The last call is the root.
-fn search_of(callees: List<List<Size>>, trusted: [Int] = []) -> Search {
-  Search(callees, List.filled_by(callees.size, call => trusted.has(call)), callees.size - 1)
+fn search_of(
+  callees: List<List<Size>>,
+  trusted: [Int] = [],
+  carried: [(Int, Verdict)] = [],
+) -> Search {
+  var verdicts: List<Verdict?> = List.filled(callees.size, none)
+  for (call, verdict) in carried { verdicts[call] = verdict }
+  Search(
+    callees,
+    List.filled_by(callees.size, call => trusted.has(call)),
+    verdicts,
+    callees.size - 1,
+  )
 }
 
 // 6 calls 2 and 5, 2 calls 0 and 1, and 5 calls 3 and 4.
-fn seven_calls(trusted: [Int] = []) -> Search {
-  search_of([[], [], [0, 1], [], [], [3, 4], [2, 5]], trusted)
+fn seven_calls(trusted: [Int] = [], carried: [(Int, Verdict)] = []) -> Search {
+  search_of([[], [], [0, 1], [], [], [3, 4], [2, 5]], trusted, carried)
 }
 
 test "a root that made no calls is blamed at once" { expect search_of([[]]).next() == :blame(0) }
@@ -95,6 +106,42 @@ test "only an answer that stands can be withdrawn" {
   search.answer(0, :unsure)
   search.withdraw(0)
   expect search.withdraw(each(0, 1, 3, 6)) fails :not_answered
+}
+
+test "the search follows the first carried no to return, and the other waits" {
+  var search = seven_calls(carried: [(5, :no), (2, :no)])
+  expect search.suspects() == [0, 1, 2]
+  search.withdraw(2)
+  expect search.suspects() == [3, 4, 5]
+}
+
+test "a no beneath a confirmed call waits, unless the root reaches it by another way" {
+  expect search_of([[], [0], [1]], carried: [(0, :no), (1, :yes)]).next() == :blame(2)
+  expect search_of([[], [0], [0, 1]], carried: [(0, :no), (1, :yes)]).next() == :blame(0)
+}
+
+test "withdrawing a yes can hand the search from a new no to a waiting one" {
+  var search = seven_calls(carried: [(0, :no), (2, :yes)])
+  search.answer(5, :no)
+  expect search.suspects() == [3, 4, 5]
+  search.withdraw(2)
+  expect search.suspects() == [0]
+}
+
+test "a carried yes or no outweighs trust, and an unsure or a withdrawal doesn't" {
+  expect seven_calls(trusted: [2], carried: [(2, :yes)]).suspects() == [3, 4, 5, 6]
+  expect seven_calls(trusted: [2], carried: [(2, :no)]).suspects() == [0, 1, 2]
+  search = seven_calls(trusted: [2], carried: [(2, each(Verdict.unsure, Verdict.withdrawn))])
+  expect search.suspects() == [0, 1, 3, 4, 5, 6]
+}
+
+test "a trusted call's carried answer can be withdrawn once, and leaves it trusted" {
+  verdict = each(Verdict.yes, Verdict.no, Verdict.unsure)
+  var search = seven_calls(trusted: [2], carried: [(2, verdict)])
+  search.withdraw(2)
+  expect search.suspects() == [0, 1, 3, 4, 5, 6]
+  expect search.withdraw(2) fails :not_answered
+  expect search.answer(2, :no) fails :not_a_suspect
 }
 
 // Answers truthfully when `fault` is the only faulty call, and spoils every call above it. Returns

@@ -84,7 +84,8 @@ pub fn Session.new(take recorded: Recording<V>, trusted: [Text] = []) -> Session
   trusted_names = Set.of(trusted)
   is_trusted = tree.runs.map((call, _) => trusted_names.has(call.function))
   callees = tree.runs.map((_, run) => run.callees)
-  Session { search: Search(callees, is_trusted, tree.root), tree }
+  verdicts: List<Verdict?> = List.filled(callees.size, none)
+  Session { search: Search(callees, is_trusted, verdicts, tree.root), tree }
 }
 
 // Returns the question to answer now, or the conclusion if there's none left. It changes nothing,
