@@ -22,6 +22,7 @@ pub type Refusal = search.Refusal
 // One line of a notebook: a call, with yes, no, unsure or withdrawn.
 pub type Entry<V: Key + Copy + Owned> = notebook.Entry<V>
 pub type Verdict = search.Verdict
+pub type CannotStart<V: Key + Copy + Owned> = notebook.CannotStart<V>
 
 // A call that returned a wrong result, although each of its direct calls is confirmed or trusted.
 pub data Fault<V: Key + Copy + Owned> {
@@ -47,6 +48,7 @@ data Change { number: Size, verdict: Verdict }
 pub type Session<V: Key + Copy + Owned> {
   tree: recording.Tree<V>,
   search: Search,
+  carried: List<Entry<V>>,
   changes: List<Change> = [],
 }
   claim @tree.runs.size == @search.marks.size and @tree.root == @search.root
@@ -80,12 +82,32 @@ pub fn Session.new(take recorded: Recording<V>, trusted: [Text] = []) -> Session
     }
   }
 
-  tree = recording.finish(recorded)
+  start(recording.finish(recorded), trusted, [], Map())
+}
+
+// Starts a search with the answers in a notebook, which can come from any recording. An entry for a
+// call that isn't in this one has no effect, and is kept for a later one.
+pub fn Session.from_notebook(
+  take recorded: Recording<V>,
+  take entries: List<Entry<V>>,
+  trusted: [Text] = [],
+) -> Session<V> fails CannotStart<V> {
+  tree = recording.finish(recorded) catch reason { fail :not_a_tree(reason) }
+  by_call = notebook.verdicts(entries, tree.runs.key_at(tree.root))
+  start(tree, trusted, entries, by_call)
+}
+
+fn start<V: Key + Copy + Owned>(
+  take tree: recording.Tree<V>,
+  trusted: [Text],
+  take carried: List<Entry<V>>,
+  by_call: Map<Call<V>, Verdict>,
+) -> Session<V> {
   trusted_names = Set.of(trusted)
   is_trusted = tree.runs.map((call, _) => trusted_names.has(call.function))
   callees = tree.runs.map((_, run) => run.callees)
-  verdicts: List<Verdict?> = List.filled(callees.size, none)
-  Session { search: Search(callees, is_trusted, verdicts, tree.root), tree }
+  verdicts = tree.runs.map((call, _) => copy by_call.get(call))
+  Session { search: Search(callees, is_trusted, verdicts, tree.root), tree, carried }
 }
 
 // Returns the question to answer now, or the conclusion if there's none left. It changes nothing,
@@ -280,10 +302,10 @@ pub fn Session.suspects(self) -> List<Call<V>> {
   @calls(@search.suspects())
 }
 
-// Has one entry for each call that was answered for. An accepted answer or withdrawal replaces its
-// call's entry, and puts it last.
+// Has one entry for each call that was carried over or answered for. An accepted answer or
+// withdrawal replaces its call's entry, and puts it last.
 pub fn Session.notebook(self) -> List<Entry<V>> {
-  notebook.latest(@changes.map(change => @entry(change.number, change.verdict)))
+  notebook.latest(@carried + @changes.map(change => @entry(change.number, change.verdict)))
 }
 
 fn Session.entry(self, number: Size, verdict: Verdict) -> Entry<V> {

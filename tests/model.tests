@@ -46,14 +46,22 @@ fn Model.record(self, edit recording: Recording<Int>, at: Int) {
   recording.leave(@nodes[at].call.result) catch _ { panic("the call was entered") }
 }
 
-fn Model.session(self) -> Session<Int> {
+fn Model.recording(self) -> Recording<Int> {
   var recording = Recording<Int>.new()
   @record(edit recording, 0)
-  Session(recording, trusted: ["library"])
+  recording
+}
+
+fn Model.session(self) -> Session<Int> { Session(@recording(), trusted: ["library"]) }
+
+fn Model.session_from(self, take entries: List<Entry<Int>>) -> Session<Int> {
+  Session.from_notebook(@recording(), entries, trusted: ["library"])
 }
 
 fn Model.is_trusted(self, call: Call<Int>) -> Bool {
-  call.function == "library" and call != @nodes[0].call
+  call.function == "library"
+    and call != @nodes[0].call
+    and @answers.get(call) is not some(:yes | :no)
 }
 
 fn Model.is_wrong(self, call: Call<Int>) -> Bool {
@@ -73,14 +81,23 @@ fn Model.collect(self, call: Call<Int>, edit found: Set<Call<Int>>) {
   for callee in @callees(call) { @collect(callee, edit found) }
 }
 
-// A suspect isn't trusted, and is at or beneath every call that's known to be wrong.
+fn Model.reached_from(self, call: Call<Int>) -> Set<Call<Int>> {
+  var found = Set<Call<Int>>()
+  @collect(call, edit found)
+  found
+}
+
+// A suspect isn't trusted, and is at or beneath the no that the search follows.
 fn Model.suspects(self) -> Set<Call<Int>> {
+  @reached_from(@lead()).filter(call => not @is_trusted(call))
+}
+
+// If no answer was carried, the suspects are also just those at or beneath every no.
+fn Model.beneath_every_no(self) -> Set<Call<Int>> {
   var suspects = Set.of(@nodes.map(node => node.call).filter(call => not @is_trusted(call)))
   for node in @nodes {
     if not @is_wrong(node.call) { continue }
-    var beneath = Set<Call<Int>>()
-    @collect(node.call, edit beneath)
-    suspects = suspects.intersection(beneath)
+    suspects = suspects.intersection(@reached_from(node.call))
   }
 
   suspects
@@ -93,9 +110,11 @@ fn Model.in_return_order(self, calls: Set<Call<Int>>) -> List<Call<Int>> {
   @calls().filter(call => calls.has(call))
 }
 
-// The innermost call that's known to be wrong.
+// The first to return, of the wrong calls that the outermost one reaches.
 fn Model.lead(self) -> Call<Int> {
-  @calls().first_where(call => @is_wrong(call)) else panic("the outermost call is wrong")
+  reached = @reached_from(@nodes[0].call)
+  @calls().first_where(call => @is_wrong(call) and reached.has(call))
+    else panic("the outermost call is wrong")
 }
 
 // The calls beneath a confirmed one that returned before the lead. The outermost call counts as one
@@ -117,10 +136,10 @@ fn Model.probably_right(self) -> Set<Call<Int>> {
 // Estimates the suspects at or beneath each call, and leaves out a call that has none. A suspect
 // counts for the calls on its longest way up to the lead, unless it's probably right.
 fn Model.counts(self) -> Map<Call<Int>, Int> {
-  var in_play = Set<Call<Int>>(), ways = Map<Call<Int>, List<Call<Int>>>()
-  @collect(@lead(), edit in_play)
-  ways[@lead()] = [@lead()]
-  for caller in @in_return_order(in_play).reversed() {
+  lead = @lead()
+  var ways = Map<Call<Int>, List<Call<Int>>>()
+  ways[lead] = [lead]
+  for caller in @in_return_order(@reached_from(lead)).reversed() {
     for callee in @callees(caller) {
       way = ways[caller] + [callee]
       if way.size >= (ways.get(callee)?.size else 0) { ways[callee] = way }
@@ -202,6 +221,43 @@ fn check_run(
   expect session.next() == :done(conclusion)
 }
 
+fn check_action(
+  edit session: Session<Int>,
+  edit model: Model,
+  edit asked: Set<Call<Int>>,
+  action: Action,
+) {
+  before = model.suspects()
+  match action {
+    :reply(answer) => if session.next() is :ask(call) {
+      expect not asked.has(call) and before.has(call) and not model.is_wrong(call)
+      session.answer(call, answer)
+      model.answer(call, answer)
+      asked.add(call)
+    }
+    :volunteer(pick, answer) => {
+      call = model.nodes[Int(pick) % model.nodes.size].call
+      if before.has(call) and not model.is_wrong(call) {
+        session.answer(call, answer)
+        model.answer(call, answer)
+        asked.add(call)
+      } else {
+        expect session.answer(call, answer) fails :already_answered | :not_a_suspect
+      }
+    }
+    :withdraw(pick) => if not model.answers.is_empty() {
+      call = copy model.answers.key_at(Int(pick) % model.answers.size)
+      session.withdraw(call)
+      model.withdraw(call)
+    }
+    :run(replies) => check_run(edit session, edit model, edit asked, replies)
+  }
+
+  expect session.suspects() == model.in_return_order(model.suspects())
+  expect session.notebook() == model.notebook
+  check_next_step(session, model, asked)
+}
+
 test "a session keeps the rules, whatever is answered or withdrawn" (
   first: Start,
   rest: List<Start>,
@@ -212,35 +268,60 @@ test "a session keeps the rules, whatever is answered or withdrawn" (
   var session = model.session()
   for action in actions {
     before = model.suspects()
-    match action {
-      :reply(answer) => if session.next() is :ask(call) {
-        expect not asked.has(call) and before.has(call) and not model.is_wrong(call)
-        session.answer(call, answer)
-        model.answer(call, answer)
-        asked.add(call)
+    check_action(edit session, edit model, edit asked, action)
+    expect Set.of(session.suspects()) == model.beneath_every_no()
+    if action is :withdraw(_) { expect Set.of(session.suspects()).has_all(before) }
+  }
+}
+
+// An entry for one of the tree's calls, or for the same call with a result that no call has.
+type Note = recorded(u8, Verdict) | gone(u8, Verdict)
+
+// Starts the model from those of the notes that make a notebook that can be accepted.
+fn Model.carry(edit self, notes: [Note]) {
+  for note in notes {
+    entry: Entry<Int> = match note {
+      :recorded(pick, verdict) => Entry { call: @nodes[Int(pick) % @nodes.size].call, verdict }
+      :gone(pick, verdict) => Entry {
+        call: Call { ..@nodes[Int(pick) % @nodes.size].call, result: 2 },
+        verdict,
       }
-      :volunteer(pick, answer) => {
-        call = model.nodes[Int(pick) % model.nodes.size].call
-        if before.has(call) and not model.is_wrong(call) {
-          session.answer(call, answer)
-          model.answer(call, answer)
-          asked.add(call)
-        } else {
-          expect session.answer(call, answer) fails :already_answered | :not_a_suspect
-        }
-      }
-      :withdraw(pick) => if not model.answers.is_empty() {
-        call = copy model.answers.key_at(Int(pick) % model.answers.size)
-        session.withdraw(call)
-        model.withdraw(call)
-        expect Set.of(session.suspects()).has_all(before)
-      }
-      :run(replies) => check_run(edit session, edit model, edit asked, replies)
     }
 
-    expect session.suspects() == model.in_return_order(model.suspects())
-    expect session.notebook() == model.notebook
-    check_next_step(session, model, asked)
+    is_outermost = entry.call == @nodes[0].call
+    if @notebook.any(other => other.call == entry.call)
+        or (is_outermost and entry.verdict == :yes) {
+      continue
+    }
+
+    @notebook.push(entry)
+    if note is :recorded(_, _)
+        and not is_outermost
+        and Answer.from_name(entry.verdict.name) is some(answer) {
+      @answers[entry.call] = answer
+    }
+  }
+}
+
+test "a session from any notebook keeps the rules, and can be resumed at any point" (
+  first: Start,
+  rest: FewStarts,
+  all_different: Bool,
+  notes: List<Note>,
+  actions: List<Action>,
+) {
+  var model = model_of(first, rest, all_different)
+  model.carry(notes)
+  var session = model.session_from(model.notebook)
+  var asked = Set.of(model.notebook.map(entry => entry.call))
+  expect session.notebook() == model.notebook
+  expect session.suspects() == model.in_return_order(model.suspects())
+  expect session.next() == model.session_from(model.notebook.reversed()).next()
+  check_next_step(session, model, asked)
+  for action in actions {
+    check_action(edit session, edit model, edit asked, action)
+    resumed = model.session_from(session.notebook())
+    expect resumed.suspects() == session.suspects() and resumed.notebook() == session.notebook()
   }
 }
 

@@ -1,5 +1,5 @@
 // Keeping answers in a notebook, and carrying them to another session.
-import twentyq { Call, Entry, Recording, Session }
+import twentyq { Call, CannotStart, Entry, Recording, Session }
 
 fn yes(call: Call<Int>) -> Entry<Int> { Entry { call, verdict: :yes } }
 fn no(call: Call<Int>) -> Entry<Int> { Entry { call, verdict: :no } }
@@ -25,6 +25,14 @@ test "a notebook has the last thing that was said about each call" {
   session.answer(step(10), :unsure)
   session.withdraw(step(12))
   expect session.notebook() == [yes(step(8)), unsure(step(10)), withdrawn(step(12))]
+
+  resumed = Session.from_notebook(chain(), session.notebook())
+  expect resumed.suspects() == List.filled_by(8, at => step(9 + at))
+  expect resumed.next() == :ask(step(11))
+}
+
+test "the share starts at a half, even after a carried unsure" {
+  expect Session.from_notebook(chain(), [unsure(step(8))]).next() == :ask(step(7))
 }
 
 test "an answer that's given again goes last" {
@@ -41,4 +49,146 @@ test "neither a refusal nor the outermost call makes an entry" {
   expect session.answer(step(17), :no) fails :not_recorded
   expect session.withdraw(step(3)) fails :not_answered
   expect session.notebook().is_empty()
+}
+
+fn named(function: Str, result: Int = 0) -> Call<Int> { Call { function, arguments: [], result } }
+
+const top = named("top")
+const a = named("a")
+const a1 = named("a1")
+const a2 = named("a2")
+const b = named("b")
+const b1 = named("b1")
+const b2 = named("b2")
+const gone = named("gone")
+
+fn small_tree() -> Recording<Int> {
+  var recording = Recording<Int>.new()
+  recording.enter("top", [])
+  for branch in ["a", "b"] {
+    recording.enter(branch, [])
+    for leaf in 1..=2 {
+      recording.enter("{branch}{leaf}", [])
+      recording.leave(0)
+    }
+
+    recording.leave(0)
+  }
+
+  recording.leave(0)
+  recording
+}
+
+test "an entry for a call that wasn't recorded has no effect, and keeps its place" {
+  entries: List<Entry<Int>> = [no(gone), no(named("a", 7)), yes(b)]
+  var session = Session.from_notebook(small_tree(), entries)
+  expect session.suspects() == [a1, a2, a, top]
+  expect session.withdraw(gone) fails :not_recorded
+  expect session.answer(gone, :yes) fails :not_recorded
+  expect session.next() == :ask(a1)
+  session.answer(a1, :no)
+  expect session.next() is :done(:blamed(fault)) and fault.call == a1
+  expect session.notebook() == entries + [no(a1)]
+}
+
+test "a no waits until the one before it is withdrawn" {
+  var session = Session.from_notebook(small_tree(), [no(b), no(a)])
+  expect session.suspects() == [a1, a2, a]
+  expect session.answer(b, :yes) fails :already_answered
+  expect session.answer(b1, :yes) fails :not_a_suspect
+  session.withdraw(a)
+  expect session.suspects() == [b1, b2, b]
+  session.withdraw(b)
+  expect session.suspects() == [a1, a2, a, b1, b2, b, top] and session.next() == :ask(a1)
+  expect session.notebook() == [withdrawn(a), withdrawn(b)]
+}
+
+test "a no waits until the yes above it is withdrawn" {
+  var session = Session.from_notebook(small_tree(), [yes(a), no(a1)])
+  expect session.suspects() == [b1, b2, b, top] and session.next() == :ask(b1)
+  session.withdraw(a)
+  expect session.next() is :done(:blamed(fault)) and fault.call == a1
+}
+
+test "a carried no gets a trusted call blamed, until it's withdrawn" {
+  var session = Session.from_notebook(small_tree(), [no(a), yes(a2), yes(a1)], trusted: ["a"])
+  expect session.next() is :done(:blamed(fault)) and fault.call == a
+  session.withdraw(a)
+  expect session.suspects() == [b1, b2, b, top]
+}
+
+test "entries that change nothing come back as they were given" {
+  entries: List<Entry<Int>> = [yes(b1), yes(b), yes(a2), yes(a1), unsure(a), unsure(top)]
+  session = Session.from_notebook(small_tree(), entries, trusted: ["a"])
+  expect session.next() is :done(:blamed(fault)) and fault.call == top
+  expect session.notebook() == entries
+}
+
+test "an entry for the outermost call is kept, has no effect and can't be withdrawn" {
+  entry = each(no(top), unsure(top), withdrawn(top))
+  var session = Session.from_notebook(small_tree(), [entry])
+  expect session.withdraw(top) fails :not_answered
+  expect session.answer(top, :no) fails :already_answered
+  expect session.suspects().size == 7 and session.next() == Session(small_tree()).next()
+  expect session.notebook() == [entry]
+}
+
+fn refusal(take entries: List<Entry<Int>>) -> CannotStart<Int> {
+  recording = small_tree()
+  _ = Session.from_notebook(recording, entries) catch reason { return reason }
+  panic("the notebook was accepted")
+}
+
+test "a notebook can't say yes to the outermost call" {
+  reason = refusal([yes(a), yes(top), no(a)])
+  expect reason == :confirms_outermost(yes(top))
+  expect "{reason}" == "the notebook says yes to the outermost call, top() = 0"
+}
+
+test "a notebook can't list a call twice, even one that wasn't recorded" {
+  reason = refusal([yes(gone), yes(gone), yes(top)])
+  expect reason == :listed_twice(yes(gone))
+  expect "{reason}" == "the notebook lists gone() = 0 a second time"
+  expect refusal([no(top), yes(top)]) == :listed_twice(yes(top))
+}
+
+test "a recording that isn't one tree is reported before a bad notebook" {
+  expect Session.from_notebook(Recording<Int>.new(), [yes(a), yes(a)]) fails :not_a_tree(:empty)
+}
+
+// A faulty part returns 1, and so spoils its row and the report.
+fn report(faulty_rows: [Int]) -> Recording<Int> {
+  var recording = Recording<Int>.new()
+  recording.enter("report", [])
+  for row in 1..=300 {
+    error = if faulty_rows.has(row) { 1 } else { 0 }
+    recording.enter("row", [row])
+    for part in 1..=3 {
+      recording.enter("part", [row, part])
+      recording.leave(if part == 2 { error } else { 0 })
+    }
+
+    recording.leave(error)
+  }
+
+  recording.leave(faulty_rows.size)
+  recording
+}
+
+test "three faults are found in three recordings, and no question is repeated" {
+  rows = [100, 200, 280]
+  var entries = List<Entry<Int>>(), counts = List<Int>()
+  for at, row in rows {
+    var session = Session.from_notebook(report(rows[at..]), entries), questions = 0
+    conclusion = session.run(call => {
+      questions += 1
+      if call.result == 0 { :yes } else { :no }
+    })
+
+    expect conclusion is :blamed(fault) and "{fault.call}" == "part({row}, 2) = 1"
+    counts.push(questions)
+    entries = session.notebook()
+  }
+
+  expect counts == [102, 102, 82] and entries.size == 286
 }
