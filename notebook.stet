@@ -32,7 +32,7 @@ pub fn verdicts<V: Key + Copy + Owned>(
   outermost: Call<V>,
 ) -> Map<Call<V>, Verdict> fails CannotStart<V> {
   var by_call = Map<Call<V>, Verdict>()
-  for index, entry in entries {
+  for entry in entries {
     if by_call.has(entry.call) { fail :listed_twice(entry) }
     if entry.verdict == :yes and entry.call == outermost { fail :confirms_outermost(entry) }
 

@@ -177,6 +177,25 @@ pub fn Search.suspects(self) -> List<Size> {
   suspects
 }
 
+// The calls whose answers hem in the suspects, in order: each confirmed call that was made by one
+// in play, and then the lead, unless that's the root.
+pub fn Search.grounds(self) -> List<Size> {
+  lead = @lead()
+  var is_made = List.filled(@marks.size, false)
+  for caller, is_in_play in @calls_in_play(lead) {
+    if not is_in_play { continue }
+    for callee in @callees[caller] { is_made[callee] = true }
+  }
+
+  var grounds = List<Size>()
+  for call in 0..lead {
+    if is_made[call] and @marks[call] == :answered(:yes) { grounds.push(call) }
+  }
+
+  if lead != @root { grounds.push(lead) }
+  grounds
+}
+
 // A yes usually means that the calls beneath it are right too. But a no should halve the search, so
 // after two for each halving, right calls may be hiding wrong ones, and that guess could cost a
 // question a call. Doing without it can cost as much, so from then on it has every other turn.

@@ -308,6 +308,16 @@ pub fn Session.notebook(self) -> List<Entry<V>> {
   notebook.latest(@carried + @changes.map(change => @entry(change.number, change.verdict)))
 }
 
+// The answers that a blame rests on, in the order that their calls first returned. They're the yes
+// for each confirmed call that the faulty one made, directly or through trusted calls alone, and
+// its own no, unless it's the outermost. Returns none unless `fault` is the one that's blamed now.
+pub fn Session.grounds(self, fault: Fault<V>) -> List<Entry<V>>? {
+  if @next() != :done(:blamed(fault)) { return none }
+  @search.grounds().map(
+    number => @entry(number, if @search.marks[number] == :answered(:yes) { :yes } else { :no })
+  )
+}
+
 fn Session.entry(self, number: Size, verdict: Verdict) -> Entry<V> {
   Entry { call: @tree.runs.key_at(number), verdict }
 }

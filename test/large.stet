@@ -1,5 +1,5 @@
 // Searches large recordings of several shapes, and checks the blame and the number of questions.
-import twentyq { Call, Recording, Session }
+import twentyq { Call, Entry, Recording, Session }
 
 data Miss { shape: Text }
 
@@ -102,9 +102,40 @@ fn check_unsure() {
   if found.call.arguments != [59] or questions > 26 + 6 { fail Miss { shape } }
 }
 
+// One call makes 100,000 others, and the notebook says yes to all but one of them.
+fn check_notebook() {
+  var recording = Recording<Int>.new(), entries = List<Entry<Int>>()
+  recording.enter("all", [])
+  for n in 1..=100_000 {
+    call = Call<Int> { function: "item", arguments: [n], result: 0 }
+    recording.enter(call.function, call.arguments)
+    recording.leave(call.result)
+    if n != 70_000 { entries.push(Entry { call, verdict: :yes }) }
+  }
+
+  recording.leave(1)
+  start = Clock.monotonic()
+  var session = Session.from_notebook(recording, entries), answered = List<Entry<Int>>()
+  conclusion = session.run(call => {
+    answered.push(Entry { call, verdict: :yes })
+    :yes
+  })
+
+  shape = "flat, from a notebook"
+  :blamed(fault) = conclusion else fail Miss { shape }
+  grounds = session.grounds(fault) else fail Miss { shape }
+  notebook = session.notebook()
+  elapsed = Clock.monotonic() - start
+  Console.print("{shape}: {answered.size} questions, {elapsed.ms()} ms")
+  if answered.size != 1 or answered[0].call.arguments != [70_000] { fail Miss { shape } }
+  if fault.position != 0 or grounds.size != 100_000 { fail Miss { shape } }
+  if notebook != entries + answered or elapsed > 1s { fail Miss { shape } }
+}
+
 fn main() {
   check("chain", chain(1_000_000, 314_159), [314_159], 20, arguments => arguments[0])
   check_unsure()
+  check_notebook()
 
   var balanced = Recording<Int>.new()
   _ = total(edit balanced, 0, 500_000, false, 314_159)

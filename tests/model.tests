@@ -325,6 +325,22 @@ test "a session from any notebook keeps the rules, and can be resumed at any poi
   }
 }
 
+// Adds the confirmed calls that `caller` made, directly or through trusted calls alone.
+fn Model.collect_confirmed(self, caller: Call<Int>, edit found: Set<Call<Int>>) {
+  for callee in Set.of(@callees(caller)) {
+    if @answers.get(callee) == :yes { found.add(callee) }
+    if @is_trusted(callee) { @collect_confirmed(callee, edit found) }
+  }
+}
+
+fn Model.grounds(self, blamed: Call<Int>) -> List<Entry<Int>> {
+  var confirmed = Set<Call<Int>>()
+  @collect_confirmed(blamed, edit confirmed)
+  var grounds = @in_return_order(confirmed).map(call => Entry<Int> { call, verdict: :yes })
+  if blamed != @nodes[0].call { grounds.push(Entry { call: blamed, verdict: :no }) }
+  grounds
+}
+
 fn check_next_step(session: Session<Int>, model: Model, asked: Set<Call<Int>>) {
   match session.next() {
     :ask(call) => expect model.question(asked) == call
@@ -334,6 +350,8 @@ fn check_next_step(session: Session<Int>, model: Model, asked: Set<Call<Int>>) {
       expect node.call == fault.call and model.is_wrong(fault.call)
       expect fault.direct_calls == Set.of(direct_calls).keys()
       expect direct_calls.all(call => model.is_trusted(call) or model.answers.get(call) == :yes)
+      expect session.grounds(fault) == model.grounds(fault.call)
+      expect model.session_from(model.grounds(fault.call)).next() == :done(:blamed(fault))
     }
     :done(:undecided(doubt)) => {
       expect model.is_wrong(doubt.wrong) and not doubt.unsettled.is_empty()

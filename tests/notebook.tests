@@ -79,6 +79,11 @@ fn small_tree() -> Recording<Int> {
   recording
 }
 
+fn expect_blame(session: Session<Int>, call: Call<Int>, grounds: List<Entry<Int>>) {
+  :done(:blamed(fault)) = session.next() else panic("nothing is blamed")
+  expect fault.call == call and session.grounds(fault) == grounds
+}
+
 test "an entry for a call that wasn't recorded has no effect, and keeps its place" {
   entries: List<Entry<Int>> = [no(gone), no(named("a", 7)), yes(b)]
   var session = Session.from_notebook(small_tree(), entries)
@@ -87,7 +92,7 @@ test "an entry for a call that wasn't recorded has no effect, and keeps its plac
   expect session.answer(gone, :yes) fails :not_recorded
   expect session.next() == :ask(a1)
   session.answer(a1, :no)
-  expect session.next() is :done(:blamed(fault)) and fault.call == a1
+  expect_blame(session, a1, [no(a1)])
   expect session.notebook() == entries + [no(a1)]
 }
 
@@ -107,12 +112,12 @@ test "a no waits until the yes above it is withdrawn" {
   var session = Session.from_notebook(small_tree(), [yes(a), no(a1)])
   expect session.suspects() == [b1, b2, b, top] and session.next() == :ask(b1)
   session.withdraw(a)
-  expect session.next() is :done(:blamed(fault)) and fault.call == a1
+  expect_blame(session, a1, [no(a1)])
 }
 
 test "a carried no gets a trusted call blamed, until it's withdrawn" {
   var session = Session.from_notebook(small_tree(), [no(a), yes(a2), yes(a1)], trusted: ["a"])
-  expect session.next() is :done(:blamed(fault)) and fault.call == a
+  expect_blame(session, a, [yes(a1), yes(a2), no(a)])
   session.withdraw(a)
   expect session.suspects() == [b1, b2, b, top]
 }
@@ -120,8 +125,28 @@ test "a carried no gets a trusted call blamed, until it's withdrawn" {
 test "entries that change nothing come back as they were given" {
   entries: List<Entry<Int>> = [yes(b1), yes(b), yes(a2), yes(a1), unsure(a), unsure(top)]
   session = Session.from_notebook(small_tree(), entries, trusted: ["a"])
-  expect session.next() is :done(:blamed(fault)) and fault.call == top
+  expect_blame(session, top, [yes(a1), yes(a2), yes(b)])
   expect session.notebook() == entries
+}
+
+test "a carried yes for a trusted call is a ground, and those beneath it aren't" {
+  session = Session.from_notebook(small_tree(), [yes(a1), yes(a), yes(b)], trusted: ["a"])
+  expect_blame(session, top, [yes(a), yes(b)])
+}
+
+test "a carried no for the outermost call isn't a ground" {
+  expect_blame(Session.from_notebook(small_tree(), [no(top), yes(b), yes(a)]), top, [
+    yes(a),
+    yes(b),
+  ])
+}
+
+test "a fault that's no longer blamed doesn't get another's grounds" {
+  var session = Session.from_notebook(small_tree(), [no(a1), no(b1)])
+  :done(:blamed(fault)) = session.next() else panic("nothing is blamed")
+  session.withdraw(a1)
+  expect session.grounds(fault) is none
+  expect_blame(session, b1, [no(b1)])
 }
 
 test "an entry for the outermost call is kept, has no effect and can't be withdrawn" {
