@@ -53,11 +53,14 @@ and `leave` after them.
 | Call | What it does |
 |-|-|
 | `Session(recording, trusted)` | Starts a search. The recording has to be one whole tree, whose outermost call is taken to be wrong. |
+| `Session.from_notebook(recording, entries, trusted)` | Starts a search with the answers from earlier ones. |
 | `run(judge)` | Puts each question to `judge`, and returns the conclusion. |
 | `next()` | Returns `:ask(call)` or `:done(conclusion)`, for a loop of your own. |
 | `answer(call, answer)` | Gives `:yes`, `:no` or `:unsure` for any suspect. To change a yes or a no, withdraw it first. |
 | `withdraw(call)` | Takes back any earlier answer. The call isn't asked about again, but you can answer for it whenever it's a suspect. |
 | `suspects()` | Lists the calls that could still be blamed. |
+| `notebook()` | Lists each call that was answered for, with the last thing that you said about it. |
+| `grounds(fault)` | Lists the answers that the blame rests on. It's none if that fault is no longer blamed. |
 
 A conclusion is `:blamed(fault)`, with the call, its position and its direct calls. Or it's
 `:undecided(doubt)`, with the unsure and withdrawn calls that you'd have to settle to go on.
@@ -68,13 +71,92 @@ demo/main.stet lets you hunt for the bug in a merge sort, with undo:
     tmp/demo         # You answer.
     tmp/demo auto    # A reference sort answers.
 
+## Keeping your answers
+A notebook is a plain `List<Entry<V>>`, which you can edit or write yourself. Each
+`Entry { call, verdict }` says `:yes`, `:no`, `:unsure` or `:withdrawn`. A call has one entry, and an
+accepted answer or withdrawal replaces it and puts it last. You're never asked about a call that's
+in your notebook.
+
+**Your answers go stale if you change what a function is meant to do.** Nothing can detect that, and
+a stale answer can get the wrong call blamed. Delete that function's entries, and those of any
+caller whose right results change with it.
+
+This program keeps its notebook as text, in notebook.json. If your values have a type of your own,
+give it the line `Value is Json`.
+
+```stet
+import io
+import json
+import local/twentyq { Entry, Recording, Session }
+
+fn load_notebook() -> List<Entry<Int>> {
+  text = io.read("notebook.json") catch io.Error { reason: :missing, .. } { return [] }
+  json.decode_strict<List<Entry<Int>>>(text)
+}
+
+fn main() {
+  var recording = Recording<Int>.new()
+  recording.enter("sum_of_squares", [3])
+  for (n, square) in [(1, 1), (2, 4), (3, 6)] {
+    recording.enter("square", [n])
+    recording.leave(square)
+  }
+
+  recording.leave(11)
+
+  var session = Session.from_notebook(recording, load_notebook(), trusted: [])
+  conclusion = session.run(call => {
+    Console.print("Is {call} right?")
+    if call.result == call.arguments[0].pow(2) { :yes } else { :no }
+  })
+
+  io.save("notebook.json", json.pretty(json.encode(session.notebook())))
+  if conclusion is :blamed(fault) and session.grounds(fault) is some(grounds) {
+    Console.print("The fault is in {fault.call}")
+    for entry in grounds { Console.print("  on the grounds {entry}") }
+  }
+}
+```
+The first run prints this, and the second prints just the last two lines:
+
+```text
+Is square(1) = 1 right?
+Is square(2) = 4 right?
+Is square(3) = 6 right?
+The fault is in square(3) = 6
+  on the grounds square(3) = 6: no
+```
+
+### Starting from a notebook
+A notebook can be used with any recording and any trusted names. Its order doesn't affect the
+search. Starting takes time in proportion to the recording plus the notebook.
+
+- An entry for a recorded call counts as your answer or withdrawal, even if the call isn't a
+  suspect. You can withdraw a carried answer like any other.
+- An entry for any other call has no effect, and keeps its place for a later recording.
+- A carried yes or no outweighs your trust in that one call, until you withdraw it. An unsure or
+  withdrawn entry leaves it trusted.
+- Starting fails with a `CannotStart`. That's `:not_a_tree(reason)`, or else `:listed_twice(entry)`
+  or `:confirms_outermost(entry)` with the first entry at fault. Any entry but a yes for the
+  outermost call is kept, has no effect, and can't be withdrawn in that session.
+
+Carried noes needn't lie one beneath another. Of the wrong calls that the outermost call reaches
+without passing through a confirmed one, itself included, the search follows the first to return.
+The suspects are that call and those beneath it. A no elsewhere waits, and clears nothing. So a
+withdrawal can lose suspects, by handing the search to a waiting no or making a call trusted again.
+
+### What a blame rests on
+Old answers can get a call blamed with no question asked, so check its grounds. They're the yes for
+each confirmed call that it made, directly or through trusted calls alone, and its own no, unless
+it's the outermost call. Each appears once, in the order that the calls first returned.
+
 ## Which question comes next
 A question aims at a share of the suspects. It's about the unasked suspect whose number of suspects,
 at or beneath it, is nearest to that share. A tie goes to the call that returned first.
 
-The share is a half, unless your last answer was "unsure". After one "unsure" it's a quarter, after
-two in a row three quarters, then an eighth, seven eighths, a sixteenth, and so on. Where the next
-small share would be less than one suspect, the series starts over at a half.
+The share is a half, unless your last answer in this session was "unsure". After one "unsure" it's a
+quarter, after two in a row three quarters, then an eighth, seven eighths, a sixteenth, and so on.
+Where the next small share would be less than one suspect, the series starts over at a half.
 
 Every accepted "unsure" counts, whether or not it's about the call that was asked. An accepted yes,
 no or withdrawal puts the share back to a half. A refusal changes nothing, and nor does a judge who

@@ -1,9 +1,12 @@
 // A notebook is a plain list of calls, each with what was last said about it.
 
+import json { Json }
 import ./recording { Call, NotATree }
 import ./search { Verdict }
 
 pub data Entry<V: Key + Copy + Owned> { call: Call<V>, verdict: Verdict }
+
+Entry<V: Key + Copy + Owned + Json> is Json
 
 // Shows an entry as in `max(3, 4) = 4: yes`.
 Entry<V: Key + Copy + Owned + Shown> is Shown {

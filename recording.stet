@@ -1,8 +1,12 @@
 // Records a tree of calls, and keeps each different call once.
 
+import json { Json }
+
 // A function, what it was given and what it returned. Calls that agree in all three are the same
 // call, so one answer covers them all.
 pub data Call<V: Key + Copy + Owned> { function: Text, arguments: List<V>, result: V }
+
+Call<V: Key + Copy + Owned + Json> is Json
 
 // Shows a call as in `max(3, 4) = 4` or `trim("a ") = "a"`.
 Call<V: Key + Copy + Owned + Shown> is Shown {

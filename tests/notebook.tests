@@ -1,4 +1,5 @@
 // Keeping answers in a notebook, and carrying them to another session.
+import json { Json }
 import twentyq { Call, CannotStart, Entry, Recording, Session }
 
 fn yes(call: Call<Int>) -> Entry<Int> { Entry { call, verdict: :yes } }
@@ -216,4 +217,31 @@ test "three faults are found in three recordings, and no question is repeated" {
   }
 
   expect counts == [102, 102, 82] and entries.size == 286
+}
+
+type Value = nothing | number(Int) | word(Text)
+
+Value is Json
+
+fn reads_back<V: Key + Copy + Owned + Json>(entries: List<Entry<V>>) -> Bool {
+  json.decode_strict<List<Entry<V>>>(json.pretty(json.encode(entries))) == entries
+}
+
+test "a notebook reads back from text" (
+  numbers: List<Entry<Int>>,
+  texts: List<Entry<Text>>,
+  lists: List<Entry<List<Int>>>,
+  optionals: List<Entry<Int?>>,
+  values: List<Entry<Value>>,
+) {
+  expect reads_back(numbers) and reads_back(texts) and reads_back(lists)
+  expect reads_back(optionals) and reads_back(values)
+}
+
+test "a notebook can be written by hand, and a misspelled verdict is refused" {
+  text = `[{"call": {"function": "step", "arguments": [8], "result": 0}, "verdict": "unsure"}]`
+  expect json.decode_strict<List<Entry<Int>>>(text) == [unsure(step(8))]
+  expect json.decode_strict<List<Entry<Int>>>(text.replace("unsure", "maybe")) fails json.Error {
+    ..,
+  }
 }
