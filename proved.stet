@@ -1,6 +1,6 @@
 // Laws about several calls to the package. Nothing imports this file, which is only here to be
 // proved.
-import ./twentyq { Answer, Call, Fault, Recording, Session }
+import ./twentyq { Answer, Call, Entry, Fault, Recording, Session }
 
 // `leave` can have no claim of its own, so this shows that it records the result that it's given,
 // whether or not the call made others, and keeps all that was recorded before.
@@ -71,6 +71,58 @@ pub fn answer_and_withdraw<V: Key + Copy + Owned>(
 
   session.answer(call, answer) catch _ { return }
   session.withdraw(call)
+}
+
+// Nothing in the notebook is asked about.
+pub proof fn notebook_is_never_asked<V: Key + Copy + Owned>(session: Session<V>) {
+  claim if session.next() is :ask(call) {
+    every entry in session.notebook() { entry.call != call }
+  }
+}
+
+// A blame rests only on what the notebook says, and on trust that no entry contradicts.
+pub proof fn blame_is_in_notebook<V: Key + Copy + Owned>(session: Session<V>, fault: Fault<V>) {
+  require session.next() == :done(:blamed(fault))
+  claim session.is_outermost(fault.call) or session.verdict(fault.call) == :no
+  claim every callee in fault.direct_calls {
+    session.verdict(callee) == :yes or (session.trusts(callee) and session.verdict(callee) != :no)
+  }
+}
+
+// No answer is lost or invented. A session's notebook is always accepted, and with the same
+// recording and trust, it gives the same suspects and the same notebook.
+fn resume<V: Key + Copy + Owned>(
+  session: Session<V>,
+  recording: Recording<V>,
+  trusted: [Text],
+) -> Session<V> {
+  proved require session.is_on(recording, trusted)
+  claim succeeds and result.entries() == session.entries()
+  claim every call: Call<V> {
+    succeeds and result.is_suspect(call) == session.is_suspect(call)
+  }
+
+  resumed = Session.from_notebook(recording, session.notebook(), trusted)
+  proof twentyq.verdicts_decide(session, resumed, recording, trusted)
+  resumed
+}
+
+// A fault's grounds alone get the same call blamed, with no question.
+fn start_from_grounds<V: Key + Copy + Owned>(
+  session: Session<V>,
+  recording: Recording<V>,
+  trusted: [Text],
+  fault: Fault<V>,
+) -> Session<V>? {
+  proved require session.is_on(recording, trusted), session.next() == :done(:blamed(fault))
+  claim succeeds
+    and result is some(bare)
+    and bare.next() is :done(:blamed(again))
+    and again.call == fault.call
+
+  bare = Session.from_notebook(recording, try session.grounds(fault), trusted)
+  proof twentyq.grounds_suffice(session, bare, recording, trusted, fault)
+  bare
 }
 
 pub data Tired {}
@@ -172,6 +224,7 @@ pub fn find_fault<V: Key + Copy + Owned>(
 pub data Inputs<V: Key + Copy + Owned> {
   recording: Recording<V>?,
   trusted: List<Text>,
+  notebook: List<Entry<V>>?,
   right: Set<Call<V>>,
   call: Call<V>,
   inner_call: Call<V>,
@@ -187,11 +240,23 @@ fn use_everything<V: Key + Copy + Owned>(inputs: Inputs<V>) {
   enter_and_leave(edit recording, inputs.call, inputs.inner_call)
   _ = find_fault(recording, inputs.trusted, inputs.right)
 
-  var session = Session(recording, inputs.trusted)
+  var session = if inputs.notebook is some(entries) {
+    Session.from_notebook(recording, entries, inputs.trusted)
+  } else {
+    Session(recording, inputs.trusted)
+  }
+
   _ = session.suspects()
   _ = questions_asked(edit session, inputs.actions)
   _ = calls_judged(edit session, inputs.replies)
   answer_and_withdraw(edit session, inputs.call, inputs.answer)
+  proof twentyq.entries_count(session)
+  proof notebook_is_never_asked(session)
+  _ = resume(session, recording, inputs.trusted)
+  if session.next() is :done(:blamed(fault)) {
+    proof blame_is_in_notebook(session, fault)
+    _ = start_from_grounds(session, recording, inputs.trusted, fault)
+  }
 }
 
 // This stands for a variant of the user's own.

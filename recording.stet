@@ -142,7 +142,7 @@ pub type Tree<V: Key + Copy + Owned> {
 
 pub fn finish<V: Key + Copy + Owned>(take recording: Recording<V>) -> Tree<V> fails NotATree {
   claim succeeds == (old recording).is_one_tree()
-  claim if succeeds { result.nodes == (old recording).nodes }
+  claim if succeeds { result.is_of(old recording) }
 
   if not recording.stack.is_empty() { fail :unfinished }
   if recording.outermost.size > 1 { fail :several_outermost_calls }
@@ -155,6 +155,13 @@ pub fn finish<V: Key + Copy + Owned>(take recording: Recording<V>) -> Tree<V> fa
 // Every call has returned, and just one has no caller.
 pub spec fn Recording.is_one_tree(self) -> Bool {
   @nodes.size == @size and @nodes.count(node => node.caller is none) == 1
+}
+
+pub spec fn Tree.is_of(self, recording: Recording<V>) -> Bool {
+  recording.is_one_tree()
+    and @nodes == recording.nodes
+    and identical(@runs, recording.runs)
+    and recording.outermost.first() == @root
 }
 
 // Whether `numbers` has just the direct calls of the node whose position is `caller`.

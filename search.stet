@@ -65,7 +65,7 @@ pub type Search {
   pub readonly verdicts: List<Verdict?>,
   pub readonly marks: List<Mark>,
   pub readonly root: Size,
-  has_carried_no: Bool,
+  pub readonly has_carried_no: Bool,
   share: Share = half,
 }
   claim @marks.size == @callees.size and @root < @marks.size and @marks[@root] == :answered(:no)
@@ -75,12 +75,15 @@ pub type Search {
   claim every call in 0..@marks.size {
     @marks[call] == mark_of(call == @root, @is_trusted[call], @verdicts[call])
   }
+  claim @has_carried_no
+    or every call in 0..@marks.size { not @is_trusted[call] or @verdicts[call] != :no }
 
   // Only an unasked call is asked about, and no call ever becomes unasked again.
   claim every method {
     identical(@callees, old @callees)
       and @root == old @root
       and @is_trusted == old @is_trusted
+      and @has_carried_no == old @has_carried_no
       and every call in 0..@marks.size {
         @marks[call] != :unasked or (old @marks)[call] == :unasked
       }
@@ -100,6 +103,7 @@ pub fn Search.new(
 
   claim result.callees == old callees and result.root == root and result.share == half
   claim result.is_trusted == old is_trusted and result.verdicts == old verdicts
+  claim result.has_carried_no == result.verdicts.has(some(:no))
 
   marks =
     List.filled_by(callees.size, call => mark_of(call == root, is_trusted[call], verdicts[call]))
@@ -111,7 +115,7 @@ pub fn Search.new(
 // passing through a confirmed call. There is a fault in it, or beneath it.
 fn Search.lead(self) -> Size {
   claim result < @marks.size and @marks[result] == :answered(:no)
-  claim is_lead(@callees, @marks, @root, result)
+  claim result == lead_of(@callees, @marks, @root)
 
   // Only a carried no can be out of the root's reach, so other searches are spared this sweep.
   if not @has_carried_no {
@@ -159,16 +163,15 @@ fn Search.calls_in_play(self, lead: Size) -> List<Bool> {
 
 // The calls that could still be blamed, in order.
 pub fn Search.suspects(self) -> List<Size> {
-  claim every call in result { is_suspect(@callees, @marks, call) }
+  claim every call in result { is_suspect(@callees, @marks, @root, call) }
   claim every call in 0..@marks.size {
-    if is_suspect(@callees, @marks, call) { result.has(call) }
+    if is_suspect(@callees, @marks, @root, call) { result.has(call) }
   }
 
   claim every later in 0..result.size {
     every earlier in 0..later { result[earlier] < result[later] }
   }
 
-  proof lead_decides(@callees, @marks, @lead())
   var suspects = List<Size>()
   for call, is_in_play in @calls_in_play(@lead()) {
     if is_in_play and @marks[call] != :trusted { suspects.push(call) }
@@ -180,11 +183,36 @@ pub fn Search.suspects(self) -> List<Size> {
 // The calls whose answers hem in the suspects, in order: each confirmed call that was made by one
 // in play, and then the lead, unless that's the root.
 pub fn Search.grounds(self) -> List<Size> {
+  claim every call in result {
+    call < @marks.size and is_ground(@callees, @marks, @root, call)
+  }
+
+  claim every call in 0..@marks.size {
+    if is_ground(@callees, @marks, @root, call) { result.has(call) }
+  }
+
+  claim every later in 0..result.size {
+    every earlier in 0..later { result[earlier] < result[later] }
+  }
+
   lead = @lead()
   var is_made = List.filled(@marks.size, false)
   for caller, is_in_play in @calls_in_play(lead) {
+    invariant every call in 0..@marks.size {
+      is_made[call] == any done in 0..caller {
+        reaches(@callees, @marks, lead, done) and @callees[done].any(callee => callee == call)
+      }
+    }
+
     if not is_in_play { continue }
-    for callee in @callees[caller] { is_made[callee] = true }
+    spec before = is_made
+    for at, callee in @callees[caller] {
+      invariant every call in 0..@marks.size {
+        is_made[call] == (before[call] or @callees[caller][..at].any(done => done == call))
+      }
+
+      is_made[callee] = true
+    }
   }
 
   var grounds = List<Size>()
@@ -341,34 +369,39 @@ fn Search.best_question(self, lead: Size, in_play: [Bool]) -> Size? {
 
 pub fn Search.next(self) -> Move {
   claim if result is :ask(call) {
-    is_suspect(@callees, @marks, call) and @marks[call] == :unasked
+    is_suspect(@callees, @marks, @root, call) and @marks[call] == :unasked
   }
 
   claim if result is :blame(call) {
-    call < @marks.size
+    call == lead_of(@callees, @marks, @root)
       and @marks[call] == :answered(:no)
       and every callee in @callees[call] { @marks[callee] is :answered(:yes) | :trusted }
   }
 
   claim if result is :blame(call) {
-    every other in 0..@marks.size { is_suspect(@callees, @marks, other) == (other == call) }
+    every other in 0..@marks.size {
+      is_suspect(@callees, @marks, @root, other) == (other == call)
+    }
   }
 
   // It gives up only when nothing is left to ask, and some suspect's answer is unsure or withdrawn.
   claim if result is :undecided(call) {
-    is_suspect(@callees, @marks, call)
+    is_suspect(@callees, @marks, @root, call)
       and @marks[call] == :answered(:no)
-      and (any other in 0..@marks.size { other != call and is_suspect(@callees, @marks, other) })
+      and (any other in 0..@marks.size {
+        other != call and is_suspect(@callees, @marks, @root, other)
+      })
       and every other in 0..@marks.size {
         other == call
-          or not is_suspect(@callees, @marks, other)
+          or not is_suspect(@callees, @marks, @root, other)
           or @marks[other] is :answered(:unsure) | :withdrawn
       }
   }
 
-  proof lead_decides(@callees, @marks, @lead())
   lead = @lead()
   if @best_question(lead, @calls_in_play(lead)) is some(call) { return :ask(call) }
+  prove is_suspect(@callees, @marks, @root, lead)
+  proof no_wrong_call_beneath(@callees, @marks, @root)
   if @suspects().all(call => call == lead) { :blame(lead) } else { :undecided(lead) }
 }
 
@@ -377,43 +410,51 @@ pub fn Search.next(self) -> Move {
 pub fn Search.answer(edit self, call: Size, answer: Answer) fails Refusal {
   require call < @marks.size
   claim succeeds
-    == (is_suspect(@callees, old @marks, call) and (old @marks)[call] is not :answered(:yes | :no))
+    == (is_suspect(@callees, old @marks, @root, call)
+      and (old @marks)[call] is not :answered(:yes | :no))
   claim @marks
     == if succeeds { (old @marks).with_item_at(call, :answered(answer)) } else { old @marks }
+  claim if succeeds {
+    @verdicts == (old @verdicts).with_item_at(call, verdict_of(answer))
+  }
+
   claim if fails { identical(self, old self) } else { answer == :unsure or @share == half }
 
   // An answer never adds a suspect, and an unsure one removes none.
   claim every other in 0..@marks.size {
-    if is_suspect(@callees, @marks, other) { is_suspect(@callees, old @marks, other) }
+    if is_suspect(@callees, @marks, @root, other) { is_suspect(@callees, old @marks, @root, other) }
   }
 
   claim every other in 0..@marks.size {
-    if answer == :unsure and is_suspect(@callees, old @marks, other) {
-      is_suspect(@callees, @marks, other)
+    if answer == :unsure and is_suspect(@callees, old @marks, @root, other) {
+      is_suspect(@callees, @marks, @root, other)
     }
   }
 
   claim every other in 0..@marks.size {
     if succeeds {
-      is_suspect(@callees, @marks.with_item_at(call, :unasked), other)
-        == is_suspect(@callees, old @marks, other)
+      is_suspect(@callees, @marks.with_item_at(call, :unasked), @root, other)
+        == is_suspect(@callees, old @marks, @root, other)
     }
   }
 
-  proof lead_decides(@callees, @marks, @lead())
   if @marks[call] is :answered(:yes | :no) { fail :already_answered }
   in_play = @calls_in_play(@lead())
   if @marks[call] == :trusted or not in_play[call] { fail :not_a_suspect }
   @verdicts[call] = verdict_of(answer)
   @marks[call] = :answered(answer)
-  proof answer_keeps_trail(@callees, old @marks, @marks, call)
+  proof answer_narrows(@callees, old @marks, @marks, @root, call)
+  proof answer_keeps_trail(@callees, old @marks, @marks, @root, call)
+  proof only_yes_and_no_matter(@callees, old @marks, @marks, @root)
+  proof only_yes_and_no_matter(@callees, old @marks, @marks.with_item_at(call, :unasked), @root)
   @share = if answer == :unsure { @next_share(in_play) } else { half }
 }
 
 // The call doesn't go back to being unasked, since nothing is asked about twice.
 pub fn Search.withdraw(edit self, call: Size) fails Refusal {
   require call < @marks.size
-  spec never_given = (old @marks).with_item_at(call, :unasked)
+  spec never_given =
+    (old @marks).with_item_at(call, if (old @is_trusted)[call] { :trusted } else { :unasked })
 
   claim succeeds == (call != @root and (old @verdicts)[call] is some(:yes | :no | :unsure))
   claim @marks
@@ -423,16 +464,26 @@ pub fn Search.withdraw(edit self, call: Size) fails Refusal {
       old @marks
     }
 
+  claim if succeeds {
+    @verdicts == (old @verdicts).with_item_at(call, some(:withdrawn))
+  }
+
   claim if fails { identical(self, old self) } else { @share == half }
 
-  // No suspect is lost, and those that come back are just the ones that this answer had cleared.
+  // A suspect is lost only if it's trusted again, or the search goes to a no that was waiting.
+  // Neither can happen unless a no was carried.
   claim every other in 0..@marks.size {
-    if is_suspect(@callees, old @marks, other) { is_suspect(@callees, @marks, other) }
+    if is_suspect(@callees, old @marks, @root, other)
+        and not is_suspect(@callees, @marks, @root, other) {
+      @has_carried_no
+        and ((other == call and @is_trusted[call])
+          or is_waiting(@callees, old @marks, @root, lead_of(@callees, @marks, @root)))
+    }
   }
 
   claim if succeeds {
     every other in 0..@marks.size {
-      is_suspect(@callees, @marks, other) == is_suspect(@callees, never_given, other)
+      is_suspect(@callees, @marks, @root, other) == is_suspect(@callees, never_given, @root, other)
     }
   }
 
@@ -440,7 +491,8 @@ pub fn Search.withdraw(edit self, call: Size) fails Refusal {
   @verdicts[call] = :withdrawn
   @marks[call] = if @is_trusted[call] { :trusted } else { :withdrawn }
   @share = half
-  proof knowing_less_keeps_suspects(@callees, @marks, old @marks)
+  proof knowing_less_keeps_suspects(@callees, @marks, old @marks, @root)
+  proof only_yes_and_no_matter(@callees, @marks, never_given, @root)
 }
 
 // The claims above are written in these terms, which are never compiled.
@@ -477,20 +529,39 @@ pub spec fn reaches(callees: [List<Size>], marks: [Mark], from: Int, to: Int) ->
     })
 }
 
-// Whether `lead` is the first to return of the wrong calls that `root` reaches.
-pub spec fn is_lead(callees: [List<Size>], marks: [Mark], root: Int, lead: Int) -> Bool {
-  0 <= lead < marks.size
-    and marks[lead] == :answered(:no)
-    and reaches(callees, marks, root, lead)
-    and every call in 0..lead {
-      marks[call] != :answered(:no) or not reaches(callees, marks, root, call)
-    }
+// The first to return of the wrong calls that `root` reaches.
+pub spec fn lead_of(callees: [List<Size>], marks: [Mark], root: Size) -> Int {
+  claim 0 <= result <= root
+  claim result == root
+    or (reaches(callees, marks, root, result) and marks.get(result) == :answered(:no))
+  claim every call in 0..result {
+    not reaches(callees, marks, root, call) or marks.get(call) != :answered(:no)
+  }
+
+  range_list(0, root)
+      .find_where(call => reaches(callees, marks, root, call) and marks.get(call) == :answered(:no))
+    else root
 }
 
-// A suspect isn't trusted, and every call that's known to be wrong reaches it.
-pub spec fn is_suspect(callees: [List<Size>], marks: [Mark], call: Int) -> Bool {
-  0 <= call < marks.size and marks[call] != :trusted and every wrong in 0..marks.size {
-    if marks[wrong] == :answered(:no) { reaches(callees, marks, wrong, call) }
+// A suspect isn't trusted, and the lead reaches it.
+pub spec fn is_suspect(callees: [List<Size>], marks: [Mark], root: Size, call: Int) -> Bool {
+  0 <= call < marks.size
+    and marks[call] != :trusted
+    and reaches(callees, marks, lead_of(callees, marks, root), call)
+}
+
+// Whether `call` is known to be wrong, but is neither the lead nor above it.
+pub spec fn is_waiting(callees: [List<Size>], marks: [Mark], root: Size, call: Int) -> Bool {
+  marks.get(call) == :answered(:no)
+    and not reaches(callees, marks, call, lead_of(callees, marks, root))
+}
+
+// Whether `call` is the lead and not the root, or is confirmed and was made by a call in play.
+pub spec fn is_ground(callees: [List<Size>], marks: [Mark], root: Size, call: Int) -> Bool {
+  lead = lead_of(callees, marks, root)
+  if call == lead { return call != root }
+  marks.get(call) == :answered(:yes) and any caller in 0..callees.size {
+    reaches(callees, marks, lead, caller) and callees[caller].any(callee => callee == call)
   }
 }
 
@@ -523,8 +594,40 @@ pub proof fn blame_is_deserved(search: Search, is_right: [Bool], call: Size) {
   require is_truthful(search, is_right), search.next() == :blame(call)
   claim not is_right[call] and every callee in search.callees[call] { is_right[callee] }
 
-  lead_decides(search.callees, search.marks, search.lead())
   prove every callee in search.callees[call] { is_right[callee] } by {
     if search.marks[callee] != :answered(:yes) { right_beneath(search, is_right, call, callee) }
+  }
+}
+
+// A search that knows only the grounds of another has the same suspects.
+pub proof fn grounds_suffice(search: Search, bare: Search) {
+  require bare.callees == search.callees, bare.root == search.root
+  require bare.is_trusted == search.is_trusted
+  require every call in 0..search.marks.size {
+    bare.verdicts[call]
+      == if is_ground(search.callees, search.marks, search.root, call) {
+        search.verdicts[call]
+      } else {
+        none
+      }
+  }
+
+  claim lead_of(bare.callees, bare.marks, bare.root)
+    == lead_of(search.callees, search.marks, search.root)
+  claim every call in 0..search.marks.size {
+    is_suspect(bare.callees, bare.marks, bare.root, call)
+      == is_suspect(search.callees, search.marks, search.root, call)
+  }
+
+  lead = lead_of(search.callees, search.marks, search.root)
+  knowing_less_keeps_ways(search.callees, bare.marks, search.marks)
+  prove lead_of(search.callees, bare.marks, search.root) == lead
+  no_wrong_call_beneath(search.callees, search.marks, search.root)
+  prove every call in 0..lead {
+    if reaches(search.callees, bare.marks, lead, call) {
+      reaches(search.callees, search.marks, lead, call)
+    }
+  } by {
+    grounds_close_ways(search.callees, search.marks, bare.marks, search.root, call)
   }
 }

@@ -1,7 +1,8 @@
 // Finds the faulty call in a recorded computation, by asking whether selected results are right.
 //
 // Fill a Recording by `enter` and `leave`, and start a Session with it. Then either give `run` a
-// function that answers questions, or call `next` and `answer` in a loop of your own.
+// function that answers questions, or call `next` and `answer` in a loop of your own. To keep your
+// answers for another session, pass its `notebook` to `Session.from_notebook`.
 
 pub module
 
@@ -50,13 +51,31 @@ pub type Session<V: Key + Copy + Owned> {
   search: Search,
   carried: List<Entry<V>>,
   changes: List<Change> = [],
+  // The carried entries, and then one for each change. Only proofs keep this.
+  history: ProofOnly<List<Entry<V>>>,
 }
   claim @tree.runs.size == @search.marks.size and @tree.root == @search.root
   claim every number in 0..@tree.runs.size {
     @tree.runs.value_at(number).callees == @search.callees[number]
   }
-  claim every change in @changes { change.number < @tree.runs.size }
-  claim every method { identical(@tree, old @tree) }
+  claim @history.size == @carried.size + @changes.size and @history[..@carried.size] == @carried
+  claim every at, change in @changes {
+    entry = @history[@carried.size + at]
+    change.number < @tree.runs.size
+      and entry.call == @tree.runs.key_at(change.number)
+      and entry.verdict == change.verdict
+  }
+
+  // The search knows just what the notebook says.
+  claim every number in 0..@tree.runs.size {
+    @search.verdicts[number] == notebook.verdict_in(@history, @tree.runs.key_at(number))
+  }
+  claim @search.verdicts[@tree.root] != :yes
+  claim every method {
+    identical(@tree, old @tree)
+      and @search.is_trusted == (old @search).is_trusted
+      and @search.has_carried_no == (old @search).has_carried_no
+  }
 
 // Starts a search on a recording whose outermost call returned a wrong result. `trusted` names the
 // functions that aren't to be asked about. The calls that those make still are.
@@ -64,6 +83,12 @@ pub fn Session.new(take recorded: Recording<V>, trusted: [Text] = []) -> Session
   claim never panics
   claim succeeds == (old recorded).is_one_tree()
   claim if succeeds { result.nodes() == (old recorded).nodes }
+  claim if succeeds {
+    result.is_on(old recorded, trusted)
+      and result.entries().is_empty()
+      and not result.has_carried_no()
+  }
+
   claim every call: Call<V> {
     if succeeds {
       (result.mark(call) is not none) == any node in result.nodes() { node.call == call }
@@ -92,6 +117,26 @@ pub fn Session.from_notebook(
   take entries: List<Entry<V>>,
   trusted: [Text] = [],
 ) -> Session<V> fails CannotStart<V> {
+  claim never panics
+  claim (fails :not_a_tree(_)) == not (old recorded).is_one_tree()
+  claim succeeds
+    == ((old recorded).is_one_tree() and every node in (old recorded).nodes {
+      node.caller is not none or notebook.is_acceptable(old entries, node.call)
+    })
+
+  claim if succeeds {
+    result.is_on(old recorded, trusted) and result.entries() == old entries
+  }
+
+  claim every call: Call<V> {
+    if succeeds {
+      result.verdict(call) == notebook.verdict_in(old entries, call)
+    }
+  }
+
+  claim if succeeds and result.has_carried_no() { (old entries).any(entry => entry.verdict == :no) }
+
+  proof if notebook.has_no_repeats(entries) { notebook.nothing_to_replace(entries) }
   tree = recording.finish(recorded) catch reason { fail :not_a_tree(reason) }
   by_call = notebook.verdicts(entries, tree.runs.key_at(tree.root))
   start(tree, trusted, entries, by_call)
@@ -103,11 +148,19 @@ fn start<V: Key + Copy + Owned>(
   take carried: List<Entry<V>>,
   by_call: Map<Call<V>, Verdict>,
 ) -> Session<V> {
+  proved require every call: Call<V> { by_call.get(call) == notebook.verdict_in(carried, call) }
+  proved require by_call.get(tree.runs.key_at(tree.root)) != :yes
+
   trusted_names = Set.of(trusted)
   is_trusted = tree.runs.map((call, _) => trusted_names.has(call.function))
   callees = tree.runs.map((_, run) => run.callees)
   verdicts = tree.runs.map((call, _) => copy by_call.get(call))
-  Session { search: Search(callees, is_trusted, verdicts, tree.root), tree, carried }
+  Session {
+    search: Search(callees, is_trusted, verdicts, tree.root),
+    tree,
+    history: proof_only(carried),
+    carried,
+  }
 }
 
 // Returns the question to answer now, or the conclusion if there's none left. It changes nothing,
@@ -115,6 +168,7 @@ fn start<V: Key + Copy + Owned>(
 pub fn Session.next(self) -> Step<V> {
   claim never panics
   claim if result is :ask(call) { @mark(call) == :unasked and @is_suspect(call) }
+  claim if result is :ask(call) { @verdict(call) is none and not @trusts(call) }
   claim if result is :done(:blamed(fault)) {
     @mark(fault.call) == :answered(:no) and every callee: Call<V> {
       if @is_direct_call(fault.call, callee) {
@@ -161,6 +215,13 @@ pub fn Session.answer(edit self, call: Call<V>, answer: Answer) fails Refusal {
   claim (fails :not_recorded) == ((old self).mark(call) is none)
   claim (fails :already_answered) == ((old self).mark(call) is some(:answered(:yes | :no)))
   claim never (fails :not_answered)
+  claim if succeeds {
+    @entries() == notebook.with_entry((old self).entries(), Entry {
+      call,
+      verdict: search.verdict_of(answer),
+    })
+  }
+
   claim if fails { identical(self, old self) }
   claim every other: Call<V> {
     @mark(other)
@@ -188,14 +249,23 @@ pub fn Session.answer(edit self, call: Call<V>, answer: Answer) fails Refusal {
 
   number = @tree.runs.position(call) else fail :not_recorded
   @search.answer(number, answer)
-  @changes.push(Change { number, verdict: search.verdict_of(answer) })
+  verdict = search.verdict_of(answer)
+  @changes.push(Change { number, verdict })
+  @history = proof_only(@history + [Entry { call, verdict }])
 }
 
 // Takes back an answer, however old, and leaves the suspects as they'd be if it had never been
 // given. The call isn't asked about again, but `answer` accepts it whenever it's a suspect.
 pub fn Session.withdraw(edit self, call: Call<V>) fails Refusal {
   claim never panics
-  claim succeeds == ((old self).mark(call) is some(:answered(_)) and not @is_outermost(call))
+  claim succeeds
+    == ((old self).mark(call) is not none
+      and (old self).verdict(call) is some(:yes | :no | :unsure)
+      and not @is_outermost(call))
+  claim if succeeds {
+    @entries() == notebook.with_entry((old self).entries(), Entry { call, verdict: :withdrawn })
+  }
+
   claim if fails {
     if (old self).mark(call) is none { fails :not_recorded } else { fails :not_answered }
   }
@@ -203,11 +273,18 @@ pub fn Session.withdraw(edit self, call: Call<V>) fails Refusal {
   claim if fails { identical(self, old self) }
   claim every other: Call<V> {
     @mark(other)
-      == if succeeds and other == call { some(Mark.withdrawn) } else { (old self).mark(other) }
+      == if succeeds and other == call {
+        some(if @trusts(call) { Mark.trusted } else { Mark.withdrawn })
+      } else {
+        (old self).mark(other)
+      }
   }
 
+  // A suspect is lost only if it's trusted again, or the search goes to a no that was waiting.
   claim every other: Call<V> {
-    if (old self).is_suspect(other) { @is_suspect(other) }
+    if (old self).is_suspect(other) and not @is_suspect(other) {
+      @has_carried_no() and ((other == call and @trusts(call)) or (old self).is_waiting(@lead()))
+    }
   }
 
   claim every other: Call<V> {
@@ -223,6 +300,7 @@ pub fn Session.withdraw(edit self, call: Call<V>) fails Refusal {
   number = @tree.runs.position(call) else fail :not_recorded
   @search.withdraw(number)
   @changes.push(Change { number, verdict: :withdrawn })
+  @history = proof_only(@history + [Entry { call, verdict: :withdrawn }])
 }
 
 // Puts each question to `judge`, until there are none left. If `judge` fails, the answers so far
@@ -305,13 +383,28 @@ pub fn Session.suspects(self) -> List<Call<V>> {
 // Has one entry for each call that was carried over or answered for. An accepted answer or
 // withdrawal replaces its call's entry, and puts it last.
 pub fn Session.notebook(self) -> List<Entry<V>> {
-  notebook.latest(@carried + @changes.map(change => @entry(change.number, change.verdict)))
+  claim never panics
+  claim result == @entries() and notebook.has_no_repeats(result)
+  claim every call: Call<V> { notebook.verdict_in(result, call) == @verdict(call) }
+
+  history = @carried + @changes.map(change => @entry(change.number, change.verdict))
+  prove history == @history
+  proof notebook.one_entry_each(@history)
+  notebook.latest(history)
 }
 
 // The answers that a blame rests on, in the order that their calls first returned. They're the yes
 // for each confirmed call that the faulty one made, directly or through trusted calls alone, and
 // its own no, unless it's the outermost. Returns none unless `fault` is the one that's blamed now.
 pub fn Session.grounds(self, fault: Fault<V>) -> List<Entry<V>>? {
+  claim never panics
+  claim (result is not none) == (@next() == :done(:blamed(fault)))
+  claim if result is some(grounds) {
+    notebook.has_no_repeats(grounds) and every call: Call<V> {
+      notebook.verdict_in(grounds, call) == if @is_ground(call) { @verdict(call) } else { none }
+    }
+  }
+
   if @next() != :done(:blamed(fault)) { return none }
   @search.grounds().map(
     number => @entry(number, if @search.marks[number] == :answered(:yes) { :yes } else { :no })
@@ -324,6 +417,12 @@ fn Session.entry(self, number: Size, verdict: Verdict) -> Entry<V> {
 
 fn Session.calls(self, numbers: [Size]) -> List<Call<V>> {
   proved require every number in numbers { number < @tree.runs.size }
+  claim result.size == numbers.size
+  claim every at, number in numbers { result[at] == @tree.runs.key_at(number) }
+  claim every call: Call<V> {
+    result.has(call)
+      == (@tree.runs.position(call) is some(number) and numbers.any(other => other == number))
+  }
 
   numbers.map(number => copy @tree.runs.key_at(number))
 }
@@ -338,7 +437,20 @@ fn Session.fault(self, number: Size) -> Fault<V> {
 }
 
 fn Session.doubt(self, number: Size) -> Doubt<V> {
+  proved require number < @tree.runs.size
+  claim result.wrong == @tree.runs.key_at(number)
+  claim every call: Call<V> {
+    result.unsettled.has(call) == (@is_suspect(call) and call != result.wrong)
+  }
+
   unsettled = @search.suspects().filter(suspect => suspect != number)
+
+  // The prover can find this by itself, but only by a long search.
+  prove every other in 0..@tree.runs.size {
+    unsettled.has(other)
+      == (other != number and search.is_suspect(@search.callees, @search.marks, @tree.root, other))
+  }
+
   Doubt { wrong: @tree.runs.key_at(number), unsettled: @calls(unsettled) }
 }
 
@@ -354,15 +466,53 @@ pub spec fn Session.mark(self, call: Call<V>) -> Mark? {
 
 pub spec fn Session.is_suspect(self, call: Call<V>) -> Bool {
   @tree.runs.position(call) is some(number)
-    and search.is_suspect(@search.callees, @search.marks, number)
+    and search.is_suspect(@search.callees, @search.marks, @tree.root, number)
 }
 
 // Whether `call` would be a suspect, if `answered` had never been answered for.
 pub spec fn Session.is_suspect_without(self, answered: Call<V>, call: Call<V>) -> Bool {
   @tree.runs.position(answered) is some(skipped)
     and @tree.runs.position(call) is some(number)
-    and search.is_suspect(@search.callees, @search.marks.with_item_at(skipped, :unasked), number)
+    and search.is_suspect(
+      @search.callees,
+      @search.marks.with_item_at(skipped, if @trusts(answered) { :trusted } else { :unasked }),
+      @tree.root,
+      number,
+    )
 }
+
+// The no that the search follows.
+pub spec fn Session.lead(self) -> Call<V> {
+  @tree.runs.key_at(search.lead_of(@search.callees, @search.marks, @tree.root))
+}
+
+pub spec fn Session.is_waiting(self, call: Call<V>) -> Bool {
+  @tree.runs.position(call) is some(number)
+    and search.is_waiting(@search.callees, @search.marks, @tree.root, number)
+}
+
+pub spec fn Session.is_ground(self, call: Call<V>) -> Bool {
+  @tree.runs.position(call) is some(number)
+    and search.is_ground(@search.callees, @search.marks, @tree.root, number)
+}
+
+pub spec fn Session.has_carried_no(self) -> Bool { @search.has_carried_no }
+
+// Whether a recorded call's function is trusted, even if an answer outweighs that.
+pub spec fn Session.trusts(self, call: Call<V>) -> Bool {
+  @tree.runs.position(call) is some(number) and @search.is_trusted[number]
+}
+
+// Whether the session has this recording and this trust.
+pub spec fn Session.is_on(self, recorded: Recording<V>, trusted: [Text]) -> Bool {
+  @tree.is_of(recorded) and every number in 0..@tree.runs.size {
+    @search.is_trusted[number] == trusted.has(@tree.runs.key_at(number).function)
+  }
+}
+
+// The notebook, and what it says of one call.
+pub spec fn Session.entries(self) -> [Entry<V>] { notebook.written_up(@history) }
+pub spec fn Session.verdict(self, call: Call<V>) -> Verdict? { notebook.verdict_in(@history, call) }
 
 // The whole recorded tree, in the order that its calls returned.
 pub spec fn Session.nodes(self) -> [Node<V>] { @tree.nodes }
@@ -411,4 +561,56 @@ pub proof fn blame_is_deserved<V: Key + Copy + Owned>(
   if session.search.next() is :blame(number) {
     search.blame_is_deserved(session.search, is_right, number)
   }
+}
+
+// An entry for a recorded call counts the same, whether it was carried or made in this session.
+pub proof fn entries_count<V: Key + Copy + Owned>(session: Session<V>) {
+  claim every call: Call<V> {
+    if session.mark(call) is some(mark) {
+      mark
+        == search.mark_of(session.is_outermost(call), session.trusts(call), session.verdict(call))
+    }
+  }
+}
+
+// The suspects depend only on the recording, the trust and each call's verdict.
+pub proof fn verdicts_decide<V: Key + Copy + Owned>(
+  one: Session<V>,
+  other: Session<V>,
+  recorded: Recording<V>,
+  trusted: [Text],
+) {
+  require one.is_on(recorded, trusted), other.is_on(recorded, trusted)
+  require every call: Call<V> {
+    one.mark(call) is none or one.verdict(call) == other.verdict(call)
+  }
+
+  claim every call: Call<V> { one.is_suspect(call) == other.is_suspect(call) }
+
+  same_numbers(one, other, recorded, trusted)
+  prove one.search.verdicts == other.search.verdicts
+  prove one.search.marks == other.search.marks
+}
+
+// A session that knows only the grounds of a blame ends with the same blame.
+pub proof fn grounds_suffice<V: Key + Copy + Owned>(
+  session: Session<V>,
+  bare: Session<V>,
+  recorded: Recording<V>,
+  trusted: [Text],
+  fault: Fault<V>,
+) {
+  require session.is_on(recorded, trusted), bare.is_on(recorded, trusted)
+  require session.next() == :done(:blamed(fault))
+  require every call: Call<V> {
+    bare.verdict(call) == if session.is_ground(call) { session.verdict(call) } else { none }
+  }
+
+  claim bare.next() is :done(:blamed(again)) and again.call == fault.call
+
+  same_numbers(session, bare, recorded, trusted)
+  search.grounds_suffice(session.search, bare.search)
+  prove every call: Call<V> { bare.is_suspect(call) == (call == fault.call) }
+  prove bare.is_suspect(bare.lead()) and bare.mark(bare.lead()) == :answered(:no)
+  prove if bare.next() is :done(:undecided(doubt)) { doubt.unsettled[0] == fault.call }
 }

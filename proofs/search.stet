@@ -24,23 +24,16 @@ proof fn reaches_onward(callees: [List<Size>], marks: [Mark], from: Int, via: In
   }
 }
 
-// Whatever the innermost wrong call reaches, the others reach through it.
-proof fn lead_decides(callees: [List<Size>], marks: [Mark], lead: Int) {
-  require is_one_trail(callees, marks), 0 <= lead < marks.size, marks[lead] == :answered(:no)
-  require every call in 0..lead { marks[call] != :answered(:no) }
-  claim every call in 0..marks.size {
-    is_suspect(callees, marks, call)
-      == (marks[call] != :trusted and reaches(callees, marks, lead, call))
-  }
+// The root would reach it too, and it would be the lead.
+proof fn no_wrong_call_beneath(callees: [List<Size>], marks: [Mark], root: Size) {
+  require root < marks.size, callees.size == marks.size
 
-  prove every call in 0..marks.size {
-    every wrong in lead + 1..marks.size {
-      if marks[wrong] == :answered(:no) and reaches(callees, marks, lead, call) {
-        reaches(callees, marks, wrong, call)
-      }
-    }
+  spec lead = lead_of(callees, marks, root)
+
+  claim every call in 0..lead {
+    if reaches(callees, marks, lead, call) { marks[call] != :answered(:no) }
   } by {
-    reaches_onward(callees, marks, wrong, lead, call)
+    reaches_onward(callees, marks, root, lead, call)
   }
 }
 
@@ -61,47 +54,162 @@ proof fn still_reaches(callees: [List<Size>], before: [Mark], after: [Mark], fro
   }
 }
 
-// An answer about a suspect is beneath every wrong call, so it can't come between two of them.
-proof fn answer_keeps_trail(callees: [List<Size>], before: [Mark], after: [Mark], call: Int) {
-  require is_one_trail(callees, before), is_suspect(callees, before, call)
-  require before[call] != :answered(:no), after.size == before.size
+// A no for a suspect makes it the lead, and any other answer leaves the lead where it was.
+proof fn answer_narrows(
+  callees: [List<Size>],
+  before: [Mark],
+  after: [Mark],
+  root: Size,
+  call: Int,
+) {
+  require root < before.size, callees.size == before.size, before[root] == :answered(:no)
+  require is_suspect(callees, before, root, call)
+  require before[call] != :answered(:no), after.size == before.size, after[call] != :trusted
   require every other in 0..before.size { other == call or after[other] == before[other] }
-  claim is_one_trail(callees, after)
+  claim every other in 0..before.size {
+    if is_suspect(callees, after, root, other) { is_suspect(callees, before, root, other) }
+  }
 
-  prove every outer in 0..after.size {
-    every inner in 0..outer {
-      if after[outer] == :answered(:no) and after[inner] == :answered(:no) {
-        reaches(callees, after, outer, inner)
-      }
-    }
+  lead = lead_of(callees, before, root)
+  new_lead = if after[call] == :answered(:no) { call } else { lead }
+  knowing_less_keeps_ways(callees, before, after)
+  reaches_onward(callees, before, root, lead, new_lead)
+  still_reaches(callees, before, after, root, new_lead)
+  prove lead_of(callees, after, root) == new_lead
+  prove every other in 0..before.size {
+    if reaches(callees, after, new_lead, other) { reaches(callees, before, lead, other) }
   } by {
-    still_reaches(callees, before, after, outer, inner)
+    reaches_onward(callees, before, lead, new_lead, other)
   }
 }
 
-// `less` has no yes or no that `more` lacks, and they trust the same calls.
+// On one trail, a suspect is beneath every wrong call, so its answer can't come between two of
+// them.
+proof fn answer_keeps_trail(
+  callees: [List<Size>],
+  before: [Mark],
+  after: [Mark],
+  root: Size,
+  call: Int,
+) {
+  require root < before.size, callees.size == before.size, before[root] == :answered(:no)
+  require is_suspect(callees, before, root, call)
+  require before[call] != :answered(:no), after.size == before.size
+  require every other in 0..before.size { other == call or after[other] == before[other] }
+  claim if is_one_trail(callees, before) { is_one_trail(callees, after) }
+
+  if is_one_trail(callees, before) {
+    lead = lead_of(callees, before, root)
+    prove every wrong in 0..before.size {
+      if before[wrong] == :answered(:no) { reaches(callees, before, wrong, call) }
+    } by {
+      reaches_onward(callees, before, wrong, lead, call)
+    }
+
+    prove every outer in 0..after.size {
+      every inner in 0..outer {
+        if after[outer] == :answered(:no) and after[inner] == :answered(:no) {
+          reaches(callees, after, outer, inner)
+        }
+      }
+    } by {
+      still_reaches(callees, before, after, outer, inner)
+    }
+  }
+}
+
+// `less` has no yes or no that `more` lacks.
 spec fn knows_no_more(less: [Mark], more: [Mark]) -> Bool {
   less.size == more.size and every call in 0..less.size {
-    (less[call] == :trusted) == (more[call] == :trusted)
-      and (less[call] != :answered(:yes) or more[call] == :answered(:yes))
+    (less[call] != :answered(:yes) or more[call] == :answered(:yes))
       and (less[call] != :answered(:no) or more[call] == :answered(:no))
   }
 }
 
-proof fn knowing_less_keeps_suspects(callees: [List<Size>], less: [Mark], more: [Mark]) {
+proof fn knowing_less_keeps_ways(callees: [List<Size>], less: [Mark], more: [Mark]) {
   require knows_no_more(less, more)
-  claim every call in 0..more.size {
-    if is_suspect(callees, more, call) { is_suspect(callees, less, call) }
-  }
-
-  claim if is_one_trail(callees, more) { is_one_trail(callees, less) }
-
-  prove every from in 0..more.size {
+  claim every from in 0..more.size {
     every to in 0..more.size {
       if reaches(callees, more, from, to) { reaches(callees, less, from, to) }
     }
   } by {
     still_reaches(callees, more, less, from, to)
+  }
+}
+
+proof fn only_yes_and_no_matter(callees: [List<Size>], one: [Mark], other: [Mark], root: Size) {
+  require root < one.size
+  claim if knows_no_more(one, other) and knows_no_more(other, one) {
+    every call in 0..one.size {
+      if (one[call] == :trusted) == (other[call] == :trusted) {
+        is_suspect(callees, one, root, call) == is_suspect(callees, other, root, call)
+      }
+    }
+  }
+
+  if knows_no_more(one, other) and knows_no_more(other, one) {
+    knowing_less_keeps_ways(callees, one, other)
+    knowing_less_keeps_ways(callees, other, one)
+    prove lead_of(callees, one, root) == lead_of(callees, other, root)
+  }
+}
+
+// Unless the new lead was waiting, it reaches the old one, and so all that was in play.
+proof fn knowing_less_keeps_suspects(
+  callees: [List<Size>],
+  less: [Mark],
+  more: [Mark],
+  root: Size,
+) {
+  require knows_no_more(less, more)
+  require root < less.size, callees.size == less.size, less[root] == :answered(:no)
+
+  spec new_lead = lead_of(callees, less, root)
+
+  claim is_waiting(callees, more, root, new_lead) or every call in 0..more.size {
+    if is_suspect(callees, more, root, call) {
+      less[call] == :trusted or is_suspect(callees, less, root, call)
+    }
+  }
+
+  claim if is_one_trail(callees, more) {
+    is_one_trail(callees, less) and not is_waiting(callees, more, root, new_lead)
+  }
+
+  knowing_less_keeps_ways(callees, less, more)
+  lead = lead_of(callees, more, root)
+  prove every call in 0..more.size {
+    if reaches(callees, more, new_lead, lead) and reaches(callees, more, lead, call) {
+      reaches(callees, more, new_lead, call)
+    }
+  } by {
+    reaches_onward(callees, more, new_lead, lead, call)
+  }
+}
+
+// Every way out of the calls in play passes through a ground.
+proof fn grounds_close_ways(
+  callees: [List<Size>],
+  marks: [Mark],
+  bare: [Mark],
+  root: Size,
+  to: Int,
+) {
+  spec lead = lead_of(callees, marks, root)
+
+  require bare.size == marks.size, reaches(callees, bare, lead, to)
+  require every call in 0..lead {
+    if is_ground(callees, marks, root, call) { bare[call] == :answered(:yes) }
+  }
+
+  decreases lead - to
+
+  claim reaches(callees, marks, lead, to)
+
+  prove every caller in to + 1..lead + 1 {
+    if reaches(callees, bare, lead, caller) { reaches(callees, marks, lead, caller) }
+  } by {
+    grounds_close_ways(callees, marks, bare, root, caller)
   }
 }
 
