@@ -250,11 +250,11 @@ fn use_everything<V: Key + Copy + Owned>(inputs: Inputs<V>) {
   _ = questions_asked(edit session, inputs.actions)
   _ = calls_judged(edit session, inputs.replies)
   answer_and_withdraw(edit session, inputs.call, inputs.answer)
-  proof twentyq.entries_count(session)
-  proof notebook_is_never_asked(session)
+  proof twentyq.entries_count(session)    // This is here to be proved for each type.
+  proof notebook_is_never_asked(session)  // So is this.
   _ = resume(session, recording, inputs.trusted)
   if session.next() is :done(:blamed(fault)) {
-    proof blame_is_in_notebook(session, fault)
+    proof blame_is_in_notebook(session, fault)  // And this.
     _ = start_from_grounds(session, recording, inputs.trusted, fault)
   }
 }

@@ -205,14 +205,7 @@ pub fn Search.grounds(self) -> List<Size> {
     }
 
     if not is_in_play { continue }
-    spec before = is_made
-    for at, callee in @callees[caller] {
-      invariant every call in 0..@marks.size {
-        is_made[call] == (before[call] or @callees[caller][..at].any(done => done == call))
-      }
-
-      is_made[callee] = true
-    }
+    for callee in @callees[caller] { is_made[callee] = true }
   }
 
   var grounds = List<Size>()
@@ -400,7 +393,6 @@ pub fn Search.next(self) -> Move {
 
   lead = @lead()
   if @best_question(lead, @calls_in_play(lead)) is some(call) { return :ask(call) }
-  prove is_suspect(@callees, @marks, @root, lead)
   proof no_wrong_call_beneath(@callees, @marks, @root)
   if @suspects().all(call => call == lead) { :blame(lead) } else { :undecided(lead) }
 }
@@ -444,7 +436,6 @@ pub fn Search.answer(edit self, call: Size, answer: Answer) fails Refusal {
   @verdicts[call] = verdict_of(answer)
   @marks[call] = :answered(answer)
   proof answer_narrows(@callees, old @marks, @marks, @root, call)
-  proof answer_keeps_trail(@callees, old @marks, @marks, @root, call)
   proof only_yes_and_no_matter(@callees, old @marks, @marks, @root)
   proof only_yes_and_no_matter(@callees, old @marks, @marks.with_item_at(call, :unasked), @root)
   @share = if answer == :unsure { @next_share(in_play) } else { half }
@@ -621,7 +612,6 @@ pub proof fn grounds_suffice(search: Search, bare: Search) {
 
   lead = lead_of(search.callees, search.marks, search.root)
   knowing_less_keeps_ways(search.callees, bare.marks, search.marks)
-  prove lead_of(search.callees, bare.marks, search.root) == lead
   no_wrong_call_beneath(search.callees, search.marks, search.root)
   prove every call in 0..lead {
     if reaches(search.callees, bare.marks, lead, call) {

@@ -27,10 +27,7 @@ pub proof fn nothing_to_replace<V: Key + Copy + Owned>(entries: [Entry<V>]) {
   require has_no_repeats(entries)
   claim written_up(entries) == entries
 
-  if entries.last() is some(last) {
-    nothing_to_replace(entries[..entries.size - 1])
-    filter_all(entries[..entries.size - 1], other => other.call != last.call)
-  }
+  if entries.last() is some(last) { nothing_to_replace(entries[..entries.size - 1]) }
 }
 
 // A notebook has each call once, with its last verdict.

@@ -54,7 +54,7 @@ proof fn still_reaches(callees: [List<Size>], before: [Mark], after: [Mark], fro
   }
 }
 
-// A no for a suspect makes it the lead, and any other answer leaves the lead where it was.
+// An answer for a suspect adds no other.
 proof fn answer_narrows(
   callees: [List<Size>],
   before: [Mark],
@@ -75,47 +75,9 @@ proof fn answer_narrows(
   knowing_less_keeps_ways(callees, before, after)
   reaches_onward(callees, before, root, lead, new_lead)
   still_reaches(callees, before, after, root, new_lead)
+
+  // A no makes its call the lead, and any other answer leaves the lead where it was.
   prove lead_of(callees, after, root) == new_lead
-  prove every other in 0..before.size {
-    if reaches(callees, after, new_lead, other) { reaches(callees, before, lead, other) }
-  } by {
-    reaches_onward(callees, before, lead, new_lead, other)
-  }
-}
-
-// On one trail, a suspect is beneath every wrong call, so its answer can't come between two of
-// them.
-proof fn answer_keeps_trail(
-  callees: [List<Size>],
-  before: [Mark],
-  after: [Mark],
-  root: Size,
-  call: Int,
-) {
-  require root < before.size, callees.size == before.size, before[root] == :answered(:no)
-  require is_suspect(callees, before, root, call)
-  require before[call] != :answered(:no), after.size == before.size
-  require every other in 0..before.size { other == call or after[other] == before[other] }
-  claim if is_one_trail(callees, before) { is_one_trail(callees, after) }
-
-  if is_one_trail(callees, before) {
-    lead = lead_of(callees, before, root)
-    prove every wrong in 0..before.size {
-      if before[wrong] == :answered(:no) { reaches(callees, before, wrong, call) }
-    } by {
-      reaches_onward(callees, before, wrong, lead, call)
-    }
-
-    prove every outer in 0..after.size {
-      every inner in 0..outer {
-        if after[outer] == :answered(:no) and after[inner] == :answered(:no) {
-          reaches(callees, after, outer, inner)
-        }
-      }
-    } by {
-      still_reaches(callees, before, after, outer, inner)
-    }
-  }
 }
 
 // `less` has no yes or no that `more` lacks.
@@ -132,8 +94,6 @@ proof fn knowing_less_keeps_ways(callees: [List<Size>], less: [Mark], more: [Mar
     every to in 0..more.size {
       if reaches(callees, more, from, to) { reaches(callees, less, from, to) }
     }
-  } by {
-    still_reaches(callees, more, less, from, to)
   }
 }
 
