@@ -73,9 +73,9 @@ demo/main.stet lets you hunt for the bug in a merge sort, with undo:
 
 ## Keeping your answers
 A notebook is a plain `List<Entry<V>>`, which you can edit or write yourself. Each
-`Entry { call, verdict }` says `:yes`, `:no`, `:unsure` or `:withdrawn`. A call has one entry, and an
-accepted answer or withdrawal replaces it and puts it last. You're never asked about a call that's
-in your notebook.
+`Entry { call, verdict }` says `:yes`, `:no`, `:unsure` or `:withdrawn`. A call has one entry, and
+an accepted answer or withdrawal replaces it and puts it last. You're never asked about a call
+that's in your notebook.
 
 **Your answers go stale if you change what a function is meant to do.** Nothing can detect that, and
 a stale answer can get the wrong call blamed. Delete that function's entries, and those of any
@@ -176,6 +176,7 @@ judge.
 | A cached 100 by 100 grid, where calls share callees | about 15 | 0.002 s |
 | One call with 5,000 direct calls | up to 5,000 | 0.2 s |
 | One call with 100,000 direct calls | up to 100,000 | 1 minute |
+| The same, from a notebook that confirms all but one | 1 | 0.1 s |
 
 A yes says nothing about a call's siblings, so a long row of direct calls can't be halved. Choosing
 a question takes time in proportion to the number of different calls.
@@ -193,7 +194,8 @@ All of this is proved of Recording and Session. A call that repeats stands for t
 to return, so its direct calls are that run's.
 
 - A session starts for every recording that's one whole tree, and for no other. It knows every call
-  that you recorded, and all of each one's direct calls.
+  that you recorded, and all of each one's direct calls. A notebook is refused just when it lists a
+  call twice or says yes to the outermost call.
 - A call is blamed only when it's known to be wrong, and each of its recorded direct calls is
   confirmed or trusted.
 - If the answers are true, the outermost call is really wrong, and a trusted call is right whenever
@@ -201,9 +203,19 @@ to return, so its direct calls are that run's.
 - A fault has the position and just the direct calls that you recorded. A doubt's `wrong` is known
   to be wrong, and its `unsettled` are just the other suspects, each unsure or withdrawn.
 - Once a question is answered, it's never asked again, whatever is answered or withdrawn later.
-  Only suspects are asked about, and never a function that you trust.
-- Any answer can be withdrawn. That loses no suspect, and leaves the suspects as they'd be if it had
-  never been given.
+  Only suspects are asked about, and never a function that you trust or a call in your notebook.
+- Any answer for a recorded call but the outermost can be withdrawn. That leaves the suspects as
+  they'd be if it had never been given. It loses a suspect only if a no was carried, and then only
+  by making it trusted again or by handing the search to a waiting no.
+- A session's notebook starts as the one that you gave. An accepted answer or withdrawal replaces
+  that call's entry and puts it last, and a refusal leaves the notebook alone.
+- A session's notebook is always accepted for the same recording and trust, and gives the same
+  suspects and the same notebook.
+- The search follows the first no to return, of those that the outermost call reaches.
+- A blamed call is the outermost, or has a no in the notebook. Each of its direct calls has a yes
+  there, or is trusted and isn't known to be wrong.
+- A fault's grounds are just the entries that are described above, each once. As the notebook for
+  the same recording and trust, they alone get the same call blamed with no question.
 - An answer never adds a suspect, and an unsure one removes none. A refusal gives the right reason,
   and changes nothing, so the next question is the same.
 - The share starts at a half, and is a half again after each accepted yes, no or withdrawal.
@@ -215,7 +227,7 @@ to return, so its direct calls are that run's.
   answer as the judge gave it, and changes no other. That holds if the judge fails too, and the
   question that it failed on is then the next one.
 - A run ends if its judge does. It's undecided only if some answer is unsure or withdrawn, so on a
-  new session, a judge who always says yes or no gets a call blamed.
+  new session with no notebook, a judge who always says yes or no gets a call blamed.
 
 ### Where the proofs stop
 - Stet proves generic code one type at a time. Every claim is proved for four types of values: Int,
@@ -223,12 +235,13 @@ to return, so its direct calls are that run's.
   no proof of their own. To add one, add a line at the end of proved.stet.
 - `run` is proved for the judges in this package. One of those gives any series of answers, and can
   fail at any question.
-- Starting a session, `next`, `answer`, `withdraw` and `suspects` are proved never to panic, unless
-  memory runs out. For `enter`, `leave` and `run`, the proofs are about calls that return or fail.
+- Starting a session, `next`, `answer`, `withdraw`, `suspects`, `notebook` and `grounds` are proved
+  never to panic, unless memory runs out. For `enter`, `leave` and `run`, the proofs are about calls
+  that return or fail.
 
 ## What's only tested
-- The counts of suspects, and the series of shares. On generated trees, with any answers, refusals,
-  withdrawals and failing judges, each question is the one that a slow model asks.
+- The counts of suspects, and the series of shares. On generated trees, with any notebook, answers,
+  refusals, withdrawals and failing judges, each question is the one that a slow model asks.
 - That questions halve the search. Where no call repeats and the last answer wasn't "unsure", tests
   on generated trees find no question that would split the suspects more evenly.
 - Where calls repeat, the split is an estimate, and tests limit the number of questions. They put
@@ -237,6 +250,10 @@ to return, so its direct calls are that run's.
   and earlier answers about other calls. A judge whose every yes hides the fault gets at most 76
   questions on a ladder of 4,096 calls. The times above, and the counts for the 200 by 200 table,
   were only measured.
-- That suspects, direct calls and unsettled calls are listed in order, and that the last two have no
-  repeats. Generated trees are compared with a slow model.
-- Which reason is given for a recording that isn't one tree, and how a call is printed.
+- That suspects, grounds, direct calls and unsettled calls are listed in order, and that the last
+  two have no repeats. Generated trees are compared with a slow model.
+- Which carried entries outweigh trust, since the code and its claims share one table for that, and
+  that a notebook's order doesn't change the questions.
+- That a notebook reads back from JSON, and that this page's two programs run as shown.
+- Which reason is given for a recording that isn't one tree, which reason and entry for a notebook
+  that's refused, and how a call is printed.
