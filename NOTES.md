@@ -1,20 +1,22 @@
 # Notes
 
 ## Open questions about the spec
-- Should the grounds be a field of `Fault`? The ticket says that a fault lists its grounds, and also
-  that a program with no notebook works unchanged. A new field would break one that builds a `Fault`
-  to compare with, as one of our tests does, or takes one apart. So they're listed by
-  `session.grounds(fault)`, for as long as the session blames that fault.
+- Should trusting a function overrule a no that I've already given for one of its calls? The ticket
+  says that its calls are no longer suspects, but also that it's trusted like one named at the start
+  and that the notebook stays as it is. There a yes or a no outweighs trust, so overruling one would
+  break rule 9. So the answer stands until it's withdrawn: a call with a no can still be blamed, and
+  a yes still clears the calls beneath it.
 
 ## Rules that must always hold
 1. A call is blamed only when it's known to be wrong, and all its direct calls are confirmed or
    trusted.
 2. If my answers are true and my trust is deserved, the blamed call really did get only right
    results from its calls.
-3. I'm never asked twice about the same function, arguments and result, and never about a function
-   that I trust or a call that's in my notebook.
+3. I'm never asked twice about the same function, arguments and result, and never about a call
+   that's in my notebook. Once I've trusted a function, at the start or later, I'm never asked about
+   a call of it.
 4. Withdrawing an answer leaves the suspects as they'd be if it had never been given. It can lose a
-   suspect only by making it trusted again, or by handing the search to a waiting no.
+   suspect only by leaving it trusted, or by handing the search to a waiting no.
 5. If every answer, carried or new, is yes or no, and none is withdrawn, a call is blamed.
    "Unsure" changes which question comes next, and never which calls are suspects. The search ends
    undecided only when nothing is left to ask.
@@ -26,9 +28,11 @@
    and trust, has the same suspects and the same notebook.
 10. A fault's grounds alone, as the notebook for the same recording and trust, get the same call
     blamed with no question.
+11. A function that I trust during a session is from then on trusted like one that I named at the
+    start. That's never refused, can't be taken back, and leaves the notebook as it is.
 
 ## Other rules
-- The outermost call is wrong by assumption. That can't be withdrawn, and like a carried no, it
+- The outermost call is wrong by assumption. That can't be withdrawn, and like any other no, it
   lets the call be blamed although its function is trusted.
 - A call that repeats is one suspect, and stands for the first of its runs to return, so a cache hit
   is never blamed for the run that filled the cache.
@@ -48,7 +52,10 @@
 - A trusted name that's nowhere in the recording is ignored.
 - An entry that both lists the outermost call a second time and says yes to it is refused as a
   second listing.
-- A carried unsure for a trusted call can be withdrawn. The call stays trusted.
+- An unsure for a trusted call can be withdrawn, whether it was carried or came before the trust. The
+  call stays trusted.
+- Trusting a recorded function for the first time puts the share back to a half even if no suspect
+  goes, as when its calls are all cleared, or its only call is the outermost.
 
 ### Settled by the owner
 - A withdrawn question isn't asked again. If the search can't finish without its answer, it ends as
@@ -62,3 +69,4 @@
   be if the withdrawn answer had never been given.
 - A yes doesn't clear a shared call that another suspect made, since a right result can hide a wrong
   one.
+- A fault's grounds aren't a field of `Fault`. The session gives them on request.
