@@ -1,11 +1,9 @@
 // Keeping answers in a notebook, and carrying them to another session.
 import json { Json }
 import twentyq { Call, CannotStart, Entry, Recording, Session }
-
-fn yes(call: Call<Int>) -> Entry<Int> { Entry { call, verdict: :yes } }
-fn no(call: Call<Int>) -> Entry<Int> { Entry { call, verdict: :no } }
-fn unsure(call: Call<Int>) -> Entry<Int> { Entry { call, verdict: :unsure } }
-fn withdrawn(call: Call<Int>) -> Entry<Int> { Entry { call, verdict: :withdrawn } }
+import ./helpers {
+  a, a1, a2, b, b1, b2, expect_blame, named, no, small_tree, top, unsure, withdrawn, yes,
+}
 
 fn step(n: Int) -> Call<Int> { Call { function: "step", arguments: [n], result: 0 } }
 
@@ -52,38 +50,7 @@ test "neither a refusal nor the outermost call makes an entry" {
   expect session.notebook().is_empty()
 }
 
-fn named(function: Str, result: Int = 0) -> Call<Int> { Call { function, arguments: [], result } }
-
-const top = named("top")
-const a = named("a")
-const a1 = named("a1")
-const a2 = named("a2")
-const b = named("b")
-const b1 = named("b1")
-const b2 = named("b2")
 const gone = named("gone")
-
-fn small_tree() -> Recording<Int> {
-  var recording = Recording<Int>.new()
-  recording.enter("top", [])
-  for branch in ["a", "b"] {
-    recording.enter(branch, [])
-    for leaf in 1..=2 {
-      recording.enter("{branch}{leaf}", [])
-      recording.leave(0)
-    }
-
-    recording.leave(0)
-  }
-
-  recording.leave(0)
-  recording
-}
-
-fn expect_blame(session: Session<Int>, call: Call<Int>, grounds: List<Entry<Int>>) {
-  :done(:blamed(fault)) = session.next() else panic("nothing is blamed")
-  expect fault.call == call and session.grounds(fault) == grounds
-}
 
 test "an entry for a call that wasn't recorded has no effect, and keeps its place" {
   entries: List<Entry<Int>> = [no(gone), no(named("a", 7)), yes(b)]

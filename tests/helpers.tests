@@ -1,0 +1,41 @@
+// The small tree, and short ways to write calls and entries.
+import twentyq { Call, Entry, Recording, Session }
+
+pub fn yes(call: Call<Int>) -> Entry<Int> { Entry { call, verdict: :yes } }
+pub fn no(call: Call<Int>) -> Entry<Int> { Entry { call, verdict: :no } }
+pub fn unsure(call: Call<Int>) -> Entry<Int> { Entry { call, verdict: :unsure } }
+pub fn withdrawn(call: Call<Int>) -> Entry<Int> { Entry { call, verdict: :withdrawn } }
+
+pub fn named(function: Str, result: Int = 0) -> Call<Int> {
+  Call { function, arguments: [], result }
+}
+
+pub const top = named("top")
+pub const a = named("a")
+pub const a1 = named("a1")
+pub const a2 = named("a2")
+pub const b = named("b")
+pub const b1 = named("b1")
+pub const b2 = named("b2")
+
+pub fn small_tree() -> Recording<Int> {
+  var recording = Recording<Int>.new()
+  recording.enter("top", [])
+  for branch in ["a", "b"] {
+    recording.enter(branch, [])
+    for leaf in 1..=2 {
+      recording.enter("{branch}{leaf}", [])
+      recording.leave(0)
+    }
+
+    recording.leave(0)
+  }
+
+  recording.leave(0)
+  recording
+}
+
+pub fn expect_blame(session: Session<Int>, call: Call<Int>, grounds: List<Entry<Int>>) {
+  :done(:blamed(fault)) = session.next() else panic("nothing is blamed")
+  expect fault.call == call and session.grounds(fault) == grounds
+}
