@@ -486,6 +486,19 @@ pub fn Search.withdraw(edit self, call: Size) fails Refusal {
   proof only_yes_and_no_matter(@callees, @marks, never_given, @root)
 }
 
+// Trusts each call that `is_named` picks out, as if from the start. So a yes or a no still
+// outweighs the trust, until it's withdrawn.
+pub fn Search.trust(edit self, is_named: [Bool]) {
+  require is_named.size == @marks.size
+
+  for call in 0..is_named.size {
+    if not is_named[call] or @is_trusted[call] { continue }
+    @is_trusted[call] = true
+    @marks[call] = mark_of(call == @root, true, @verdicts[call])
+    @share = half
+  }
+}
+
 // The claims above are written in these terms, which are never compiled.
 
 // Every call comes after its callees.

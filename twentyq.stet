@@ -164,7 +164,7 @@ fn start<V: Key + Copy + Owned>(
 }
 
 // Returns the question to answer now, or the conclusion if there's none left. It changes nothing,
-// so it returns the same step until an answer is given or withdrawn.
+// so it returns the same step until an answer is given or withdrawn, or a function is trusted.
 pub fn Session.next(self) -> Step<V> {
   claim never panics
   claim if result is :ask(call) { @mark(call) == :unasked and @is_suspect(call) }
@@ -301,6 +301,13 @@ pub fn Session.withdraw(edit self, call: Call<V>) fails Refusal {
   @search.withdraw(number)
   @changes.push(Change { number, verdict: :withdrawn })
   @history = proof_only(@history + [Entry { call, verdict: :withdrawn }])
+}
+
+// Trusts a function for the rest of the session, like one that was named at the start. A yes or a
+// no for one of its calls stands until it's withdrawn. This isn't an answer, so the notebook won't
+// carry it to another session.
+pub fn Session.trust(edit self, function: Str) {
+  @search.trust(@tree.runs.map((call, _) => call.function == function))
 }
 
 // Puts each question to `judge`, until there are none left. If `judge` fails, the answers so far
