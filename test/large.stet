@@ -132,10 +132,41 @@ fn check_notebook() {
   if notebook != entries + answered or elapsed > 1s { fail Miss { shape } }
 }
 
+// A report pads a million cells, and then gets its total wrong.
+fn check_trust() {
+  var recording = Recording<Int>.new()
+  recording.enter("report", [])
+  for n in 1..=1_000_000 {
+    recording.enter("pad", [n])
+    recording.leave(0)
+  }
+
+  recording.enter("total", [])
+  recording.leave(1)
+  recording.leave(1)
+
+  shape = "flat, trusted midway"
+  var session = Session(recording), asked = List<Text>()
+  :ask(first) = session.next() else fail Miss { shape }
+  start = Clock.monotonic()
+  session.trust("pad")
+  conclusion = session.run(call => {
+    asked.push(call.function)
+    :no
+  })
+
+  elapsed = Clock.monotonic() - start
+  Console.print("{shape}: {asked.size} questions, {elapsed.ms()} ms")
+  :blamed(fault) = conclusion else fail Miss { shape }
+  if "{first}" != "pad(1) = 0" or asked != ["total"] { fail Miss { shape } }
+  if fault.call.function != "total" or elapsed > 1s { fail Miss { shape } }
+}
+
 fn main() {
   check("chain", chain(1_000_000, 314_159), [314_159], 20, arguments => arguments[0])
   check_unsure()
   check_notebook()
+  check_trust()
 
   var balanced = Recording<Int>.new()
   _ = total(edit balanced, 0, 500_000, false, 314_159)

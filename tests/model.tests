@@ -18,6 +18,7 @@ data Model {
   return_order: List<Int>,
   answers: Map<Call<Int>, Answer> = Map(),
   notebook: List<Entry<Int>> = [],
+  trusted: List<Text> = ["library"],
   place: Int = 0,
 }
 
@@ -52,14 +53,14 @@ fn Model.recording(self) -> Recording<Int> {
   recording
 }
 
-fn Model.session(self) -> Session<Int> { Session(@recording(), trusted: ["library"]) }
+fn Model.session(self) -> Session<Int> { Session(@recording(), @trusted) }
 
 fn Model.session_from(self, take entries: List<Entry<Int>>) -> Session<Int> {
-  Session.from_notebook(@recording(), entries, trusted: ["library"])
+  Session.from_notebook(@recording(), entries, @trusted)
 }
 
 fn Model.is_trusted(self, call: Call<Int>) -> Bool {
-  call.function == "library"
+  @trusted.has(call.function)
     and call != @nodes[0].call
     and @answers.get(call) is not some(:yes | :no)
 }
@@ -118,12 +119,13 @@ fn Model.lead(self) -> Call<Int> {
 }
 
 // The calls beneath a confirmed one that returned before the lead. The outermost call counts as one
-// more no.
+// more no, and an unsure for a trusted call doesn't count as an answer.
 fn Model.probably_right(self) -> Set<Call<Int>> {
   calls = @calls()
   var beneath = Set<Call<Int>>()
   noes = 1 + @answers.values().count(answer => answer == :no)
-  if noes > 2 * calls.size.bit_width() and (1 + @answers.size) % 2 == 0 { return beneath }
+  answers = 1 + @answers.count((call, _) => not @is_trusted(call))
+  if noes > 2 * calls.size.bit_width() and answers % 2 == 0 { return beneath }
 
   lead = calls.find(@lead()) else panic("it was recorded")
   for call in calls[..lead].reversed() {
@@ -178,6 +180,12 @@ fn Model.answer(edit self, call: Call<Int>, answer: Answer) {
 fn Model.withdraw(edit self, call: Call<Int>) {
   @write(call, :withdrawn)
   @answers.swap_remove(call)
+  @place = 0
+}
+
+fn Model.trust(edit self, function: Str) {
+  if @trusted.has(function) or @nodes.all(node => node.call.function != function) { return }
+  @trusted.push(function)
   @place = 0
 }
 
@@ -253,6 +261,10 @@ fn check_action(
     :run(replies) => check_run(edit session, edit model, edit asked, replies)
   }
 
+  check_state(session, model, asked)
+}
+
+fn check_state(session: Session<Int>, model: Model, asked: Set<Call<Int>>) {
   expect session.suspects() == model.in_return_order(model.suspects())
   expect session.notebook() == model.notebook
   check_next_step(session, model, asked)
@@ -322,6 +334,36 @@ test "a session from any notebook keeps the rules, and can be resumed at any poi
     check_action(edit session, edit model, edit asked, action)
     resumed = model.session_from(session.notebook())
     expect resumed.suspects() == session.suspects() and resumed.notebook() == session.notebook()
+  }
+}
+
+// A function to trust, which may be trusted already or not be in the tree, and what's done next.
+data Round { function: Function, actions: FewActions }
+type FewActions = List<Action> where it.size <= 8
+type FewRounds = List<Round> where it.size <= 4
+
+test "a function that's trusted at any point is like one that was named at the start" (
+  first: Start,
+  rest: FewStarts,
+  all_different: Bool,
+  notes: List<Note>?,
+  opening: FewActions,
+  rounds: FewRounds,
+) {
+  var model = model_of(first, rest, all_different)
+  if notes is some(carried) { model.carry(carried) }
+  var session = model.session_from(model.notebook)
+  var asked = Set.of(model.notebook.map(entry => entry.call))
+  for action in opening { check_action(edit session, edit model, edit asked, action) }
+  for round in rounds {
+    session.trust(round.function.name)
+    model.trust(round.function.name)
+    check_state(session, model, asked)
+
+    resumed = model.session_from(session.notebook())
+    expect resumed.suspects() == session.suspects()
+    if model.place == 0 { expect resumed.next() == session.next() }
+    for action in round.actions { check_action(edit session, edit model, edit asked, action) }
   }
 }
 
@@ -469,4 +511,28 @@ test "the series keeps its order while the estimate of the suspects swings" {
 
   check_run(edit session, edit model, edit asked, List.filled(35, Answer.unsure))
   expect session.next() is :done(:undecided(doubt)) and doubt.unsettled.size == 35
+}
+
+// Drawn trees seldom get this many noes.
+test "an unsure that's trusted away no longer decides which questions use the guess" {
+  var model = Model { nodes: [], return_order: [] }, asked = Set<Call<Int>>()
+  _ = model.add_cached(50)
+  helper = Call { ..cached_call(3), function: "g" }
+  for edit node in model.nodes {
+    if node.call == cached_call(3) { node.call = helper }
+  }
+
+  var session = model.session(), answers = List<(Call<Int>, Answer)>()
+  for n in reverse 36..50 { answers.push((cached_call(n), :no)) }
+  answers.extend([(cached_call(21), :yes), (helper, :unsure)])
+  for (call, answer) in answers {
+    session.answer(call, answer)
+    model.answer(call, answer)
+    asked.add(call)
+  }
+
+  session.trust("g")
+  model.trust("g")
+  expect session.next() == model.session_from(session.notebook()).next()
+  check_run(edit session, edit model, edit asked, List.filled(35, Answer.unsure))
 }
