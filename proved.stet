@@ -30,6 +30,7 @@ pub type Action<V: Key + Copy + Owned> =
   | reply(Answer)
   | volunteer(Call<V>, Answer)
   | withdraw(Call<V>)
+  | trust(Text)
 
 // Takes any actions at all, and returns the questions that were put.
 pub fn questions_asked<V: Key + Copy + Owned>(
@@ -40,9 +41,25 @@ pub fn questions_asked<V: Key + Copy + Owned>(
     every earlier in 0..later { result[earlier] != result[later] }
   }
 
+  // Trust lasts, and only calls that were recorded and not trusted are asked about.
+  claim every call: Call<V> {
+    if (old session).trusts(call) { session.trusts(call) }
+  }
+
+  claim every call in result {
+    (old session).mark(call) is not none and not (old session).trusts(call)
+  }
+
   var asked = List<Call<V>>()
   for action in actions {
     invariant every call in asked { session.mark(call) != :unasked }
+    invariant every call: Call<V> {
+      if (old session).trusts(call) { session.trusts(call) }
+    }
+
+    invariant every call in asked {
+      (old session).mark(call) is not none and not (old session).trusts(call)
+    }
 
     match action {
       :reply(answer) => if session.next() is :ask(call) {
@@ -54,6 +71,7 @@ pub fn questions_asked<V: Key + Copy + Owned>(
       }
       :volunteer(call, answer) => session.answer(call, answer) catch _ {}
       :withdraw(call) => session.withdraw(call) catch _ {}
+      :trust(function) => session.trust(function)
     }
   }
 
@@ -165,6 +183,44 @@ pub fn calls_judged<V: Key + Copy + Owned>(
   judged
 }
 
+// Once a function is trusted, no call of it is asked about, by `next` or by a run, whatever is
+// answered, withdrawn or trusted later.
+pub fn questions_after_trust<V: Key + Copy + Owned>(
+  edit session: Session<V>,
+  function: Str,
+  actions: [Action<V>],
+  replies: [Answer],
+) -> (List<Call<V>>, List<Call<V>>) {
+  claim every call in result.0 { call.function != function }
+  claim every call in result.1 { call.function != function }
+
+  session.trust(function)
+  asked = questions_asked(edit session, actions)
+  proof twentyq.entries_count(session)
+  (asked, calls_judged(edit session, replies))
+}
+
+// Trusting a function later gives the same suspects as naming it at the start, with the notebook so
+// far.
+fn trust_and_resume<V: Key + Copy + Owned>(
+  edit session: Session<V>,
+  recording: Recording<V>,
+  trusted: [Text],
+  function: Text,
+) -> Session<V> {
+  proved require session.is_on(recording, trusted)
+  claim session.is_on(recording, trusted + [function])
+  claim succeeds
+    and result.is_on(recording, trusted + [function])
+    and result.entries() == (old session).entries()
+  claim every call: Call<V> {
+    succeeds and result.is_suspect(call) == session.is_suspect(call)
+  }
+
+  session.trust(function)
+  resume(session, recording, copy trusted + [function])
+}
+
 // From a recording to the blame. `right` has the calls whose results are really right. A judge who
 // knows them always gets a recorded call blamed, which is wrong although its own calls are right.
 pub fn find_fault<V: Key + Copy + Owned>(
@@ -247,7 +303,6 @@ fn use_everything<V: Key + Copy + Owned>(inputs: Inputs<V>) {
   }
 
   _ = session.suspects()
-  _ = questions_asked(edit session, inputs.actions)
   _ = calls_judged(edit session, inputs.replies)
   answer_and_withdraw(edit session, inputs.call, inputs.answer)
   proof twentyq.entries_count(session)    // This is here to be proved for each type.
@@ -257,6 +312,10 @@ fn use_everything<V: Key + Copy + Owned>(inputs: Inputs<V>) {
     proof blame_is_in_notebook(session, fault)  // And this.
     _ = start_from_grounds(session, recording, inputs.trusted, fault)
   }
+
+  _ = trust_and_resume(edit session, recording, inputs.trusted, inputs.call.function)
+  _ = questions_asked(edit session, inputs.actions)
+  _ = questions_after_trust(edit session, inputs.call.function, inputs.actions, inputs.replies)
 }
 
 // This stands for a variant of the user's own.

@@ -66,6 +66,8 @@ pub type Search {
   pub readonly marks: List<Mark>,
   pub readonly root: Size,
   pub readonly has_carried_no: Bool,
+  // Whether a call was ever trusted after it got a no. Only proofs keep this.
+  pub readonly has_trusted_a_no: ProofOnly<Bool> = proof_only(false),
   share: Share = half,
 }
   claim @marks.size == @callees.size and @root < @marks.size and @marks[@root] == :answered(:no)
@@ -76,17 +78,20 @@ pub type Search {
     @marks[call] == mark_of(call == @root, @is_trusted[call], @verdicts[call])
   }
   claim @has_carried_no
+    or @has_trusted_a_no
     or every call in 0..@marks.size { not @is_trusted[call] or @verdicts[call] != :no }
 
   // Only an unasked call is asked about, and no call ever becomes unasked again.
   claim every method {
     identical(@callees, old @callees)
       and @root == old @root
-      and @is_trusted == old @is_trusted
       and @has_carried_no == old @has_carried_no
       and every call in 0..@marks.size {
         @marks[call] != :unasked or (old @marks)[call] == :unasked
       }
+  }
+  claim every method except [trust] {
+    @is_trusted == old @is_trusted and @has_trusted_a_no == old @has_trusted_a_no
   }
 
 // `verdicts` has what's carried over from earlier searches.
@@ -103,7 +108,7 @@ pub fn Search.new(
 
   claim result.callees == old callees and result.root == root and result.share == half
   claim result.is_trusted == old is_trusted and result.verdicts == old verdicts
-  claim result.has_carried_no == result.verdicts.has(some(:no))
+  claim result.has_carried_no == result.verdicts.has(some(:no)) and not result.has_trusted_a_no
 
   marks =
     List.filled_by(callees.size, call => mark_of(call == root, is_trusted[call], verdicts[call]))
@@ -461,14 +466,14 @@ pub fn Search.withdraw(edit self, call: Size) fails Refusal {
 
   claim if fails { identical(self, old self) } else { @share == half }
 
-  // A suspect is lost only if it's trusted again, or the search goes to a no that was waiting.
-  // Neither can happen unless a no was carried.
+  // A suspect is lost only if its no outweighed trust, or the search goes to a no that was waiting.
+  // Neither can happen unless a no was carried, or a call was trusted after its no.
   claim every other in 0..@marks.size {
     if is_suspect(@callees, old @marks, @root, other)
         and not is_suspect(@callees, @marks, @root, other) {
-      @has_carried_no
-        and ((other == call and @is_trusted[call])
-          or is_waiting(@callees, old @marks, @root, lead_of(@callees, @marks, @root)))
+      (other == call and @is_trusted[call] and (@has_carried_no or @has_trusted_a_no))
+        or (@has_carried_no
+          and is_waiting(@callees, old @marks, @root, lead_of(@callees, @marks, @root)))
     }
   }
 
@@ -490,13 +495,55 @@ pub fn Search.withdraw(edit self, call: Size) fails Refusal {
 // outweighs the trust, until it's withdrawn.
 pub fn Search.trust(edit self, is_named: [Bool]) {
   require is_named.size == @marks.size
+  spec is_new = any call in 0..is_named.size { is_named[call] and not (old @is_trusted)[call] }
+
+  claim @verdicts == old @verdicts
+  claim every call in 0..@marks.size {
+    @is_trusted[call] == ((old @is_trusted)[call] or is_named[call])
+  }
+
+  claim if is_new { @share == half } else { identical(self, old self) }
+  claim @has_trusted_a_no
+    == (old @has_trusted_a_no or any call in 0..is_named.size {
+      is_named[call] and not (old @is_trusted)[call] and @verdicts[call] == :no
+    })
+
+  // Just the named suspects go, and not one that's known to be wrong.
+  claim every call in 0..@marks.size {
+    is_suspect(@callees, @marks, @root, call)
+      == (is_suspect(@callees, old @marks, @root, call)
+        and (not is_named[call] or (old @marks)[call] == :answered(:no)))
+  }
+
+  @has_trusted_a_no = proof_only(
+    @has_trusted_a_no or any call in 0..is_named.size {
+      is_named[call] and not @is_trusted[call] and @verdicts[call] == :no
+    }
+  )
 
   for call in 0..is_named.size {
+    invariant @is_trusted.size == is_named.size and @marks.size == is_named.size
+    invariant every other in 0..is_named.size {
+      @is_trusted[other] == ((old @is_trusted)[other] or (other < call and is_named[other]))
+        and @marks[other] == mark_of(other == @root, @is_trusted[other], @verdicts[other])
+    }
+
+    invariant @share
+      == if any done in 0..call { is_named[done] and not (old @is_trusted)[done] } {
+        half
+      } else {
+        old @share
+      }
+
     if not is_named[call] or @is_trusted[call] { continue }
     @is_trusted[call] = true
     @marks[call] = mark_of(call == @root, true, @verdicts[call])
     @share = half
   }
+
+  proof knowing_less_keeps_ways(@callees, old @marks, @marks)
+  proof knowing_less_keeps_ways(@callees, @marks, old @marks)
+  proof only_yes_and_no_matter(@callees, old @marks, @marks, @root)
 }
 
 // The claims above are written in these terms, which are never compiled.

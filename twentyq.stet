@@ -72,9 +72,11 @@ pub type Session<V: Key + Copy + Owned> {
   }
   claim @search.verdicts[@tree.root] != :yes
   claim every method {
-    identical(@tree, old @tree)
-      and @search.is_trusted == (old @search).is_trusted
-      and @search.has_carried_no == (old @search).has_carried_no
+    identical(@tree, old @tree) and @search.has_carried_no == (old @search).has_carried_no
+  }
+  claim every method except [trust] {
+    @search.is_trusted == (old @search).is_trusted
+      and @search.has_trusted_a_no == (old @search).has_trusted_a_no
   }
 
 // Starts a search on a recording whose outermost call returned a wrong result. `trusted` names the
@@ -87,6 +89,7 @@ pub fn Session.new(take recorded: Recording<V>, trusted: [Text] = []) -> Session
     result.is_on(old recorded, trusted)
       and result.entries().is_empty()
       and not result.has_carried_no()
+      and not result.has_trusted_a_no()
   }
 
   claim every call: Call<V> {
@@ -125,7 +128,9 @@ pub fn Session.from_notebook(
     })
 
   claim if succeeds {
-    result.is_on(old recorded, trusted) and result.entries() == old entries
+    result.is_on(old recorded, trusted)
+      and result.entries() == old entries
+      and not result.has_trusted_a_no()
   }
 
   claim every call: Call<V> {
@@ -280,10 +285,11 @@ pub fn Session.withdraw(edit self, call: Call<V>) fails Refusal {
       }
   }
 
-  // A suspect is lost only if it's trusted again, or the search goes to a no that was waiting.
+  // A suspect is lost only if its no outweighed trust, or the search goes to a no that was waiting.
   claim every other: Call<V> {
     if (old self).is_suspect(other) and not @is_suspect(other) {
-      @has_carried_no() and ((other == call and @trusts(call)) or (old self).is_waiting(@lead()))
+      (other == call and @trusts(call) and (@has_carried_no() or @has_trusted_a_no()))
+        or (@has_carried_no() and (old self).is_waiting(@lead()))
     }
   }
 
@@ -307,6 +313,31 @@ pub fn Session.withdraw(edit self, call: Call<V>) fails Refusal {
 // no for one of its calls stands until it's withdrawn. This isn't an answer, so the notebook won't
 // carry it to another session.
 pub fn Session.trust(edit self, function: Str) {
+  claim never panics
+  claim succeeds and @entries() == (old self).entries()
+  claim every call: Call<V> {
+    @trusts(call)
+      == ((old self).trusts(call) or (call.function == function and @mark(call) is not none))
+  }
+
+  // Just its suspects go, and not one that's known to be wrong.
+  claim every call: Call<V> {
+    @is_suspect(call)
+      == ((old self).is_suspect(call)
+        and (call.function != function or (old self).mark(call) == :answered(:no)))
+  }
+
+  // A name that's already trusted, or is nowhere in the recording, changes nothing.
+  claim identical(self, old self) or any call: Call<V> {
+    call.function == function and (old self).mark(call) is not none and not (old self).trusts(call)
+  }
+
+  claim if @has_trusted_a_no() and not (old self).has_trusted_a_no() {
+    any call: Call<V> {
+      call.function == function and (old self).verdict(call) == :no
+    }
+  }
+
   @search.trust(@tree.runs.map((call, _) => call.function == function))
 }
 
@@ -504,6 +535,9 @@ pub spec fn Session.is_ground(self, call: Call<V>) -> Bool {
 }
 
 pub spec fn Session.has_carried_no(self) -> Bool { @search.has_carried_no }
+
+// Whether a function was ever trusted after one of its calls got a no.
+pub spec fn Session.has_trusted_a_no(self) -> Bool { @search.has_trusted_a_no }
 
 // Whether a recorded call's function is trusted, even if an answer outweighs that.
 pub spec fn Session.trusts(self, call: Call<V>) -> Bool {
