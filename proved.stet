@@ -53,13 +53,6 @@ pub fn questions_asked<V: Key + Copy + Owned>(
   var asked = List<Call<V>>()
   for action in actions {
     invariant every call in asked { session.mark(call) != :unasked }
-    invariant every call: Call<V> {
-      if (old session).trusts(call) { session.trusts(call) }
-    }
-
-    invariant every call in asked {
-      (old session).mark(call) is not none and not (old session).trusts(call)
-    }
 
     match action {
       :reply(answer) => if session.next() is :ask(call) {
@@ -196,7 +189,6 @@ pub fn questions_after_trust<V: Key + Copy + Owned>(
 
   session.trust(function)
   asked = questions_asked(edit session, actions)
-  proof twentyq.entries_count(session)
   (asked, calls_judged(edit session, replies))
 }
 

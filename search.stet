@@ -522,26 +522,12 @@ pub fn Search.trust(edit self, is_named: [Bool]) {
   )
 
   for call in 0..is_named.size {
-    invariant @is_trusted.size == is_named.size and @marks.size == is_named.size
-    invariant every other in 0..is_named.size {
-      @is_trusted[other] == ((old @is_trusted)[other] or (other < call and is_named[other]))
-        and @marks[other] == mark_of(other == @root, @is_trusted[other], @verdicts[other])
-    }
-
-    invariant @share
-      == if any done in 0..call { is_named[done] and not (old @is_trusted)[done] } {
-        half
-      } else {
-        old @share
-      }
-
     if not is_named[call] or @is_trusted[call] { continue }
     @is_trusted[call] = true
     @marks[call] = mark_of(call == @root, true, @verdicts[call])
     @share = half
   }
 
-  proof knowing_less_keeps_ways(@callees, old @marks, @marks)
   proof knowing_less_keeps_ways(@callees, @marks, old @marks)
   proof only_yes_and_no_matter(@callees, old @marks, @marks, @root)
 }

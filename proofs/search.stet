@@ -110,6 +110,8 @@ proof fn only_yes_and_no_matter(callees: [List<Size>], one: [Mark], other: [Mark
   if knows_no_more(one, other) and knows_no_more(other, one) {
     knowing_less_keeps_ways(callees, one, other)
     knowing_less_keeps_ways(callees, other, one)
+
+    // The same ways and the same noes give the same lead.
     prove lead_of(callees, one, root) == lead_of(callees, other, root)
   }
 }
