@@ -58,6 +58,7 @@ and `leave` after them.
 | `next()` | Returns `:ask(call)` or `:done(conclusion)`, for a loop of your own. |
 | `answer(call, answer)` | Gives `:yes`, `:no` or `:unsure` for any suspect. To change a yes or a no, withdraw it first. |
 | `withdraw(call)` | Takes back any earlier answer. The call isn't asked about again, but you can answer for it whenever it's a suspect. |
+| `trust(function)` | Trusts the function with that name for the rest of the session. It's never refused, and can't be taken back. |
 | `suspects()` | Lists the calls that could still be blamed. |
 | `notebook()` | Lists each call that was answered for, with the last thing that you said about it. |
 | `grounds(fault)` | Lists the answers that the blame rests on. It's none if that fault is no longer blamed. |
@@ -70,6 +71,21 @@ demo/main.stet lets you hunt for the bug in a merge sort, with undo:
     stet build demo/main.stet -o tmp/demo
     tmp/demo         # You answer.
     tmp/demo auto    # A reference sort answers.
+
+## Trusting a function in the middle of a hunt
+Call `session.trust("pad")` at any time, even after a conclusion. From then on `pad` is trusted like
+a function that you named at the start, and you're never asked about it. It takes time in proportion
+to the recording. A judge can't reach the session, so to stop a `run` and trust something, have the
+judge fail, and run again afterward.
+
+- Its calls stop being suspects, even unsure or withdrawn ones, and those that a withdrawal would
+  bring back. So an undecided search can turn into a blame. The calls that it makes are still
+  searched.
+- A yes or a no that you've already given for one of its calls stands until you withdraw it, as a
+  carried one does. So a call that you said no to can still be blamed, and so can the outermost.
+- Trust isn't an answer, and isn't in the notebook. To carry it to another session, name the
+  function when you start that one.
+- A name that's already trusted, or is nowhere in the recording, changes nothing.
 
 ## Keeping your answers
 A notebook is a plain `List<Entry<V>>`, which you can edit or write yourself. Each
@@ -154,13 +170,13 @@ it's the outermost call. Each appears once, in the order that the calls first re
 A question aims at a share of the suspects. It's about the unasked suspect whose number of suspects,
 at or beneath it, is nearest to that share. A tie goes to the call that returned first.
 
-The share is a half, unless your last answer in this session was "unsure". After one "unsure" it's a
-quarter, after two in a row three quarters, then an eighth, seven eighths, a sixteenth, and so on.
-Where the next small share would be less than one suspect, the series starts over at a half.
+The share starts at a half in each session. After one "unsure" it's a quarter, after two in a row
+three quarters, then an eighth, seven eighths, a sixteenth, and so on. Where the next small share
+would be less than one suspect, the series starts over at a half.
 
 Every accepted "unsure" counts, whether or not it's about the call that was asked. An accepted yes,
-no or withdrawal puts the share back to a half. A refusal changes nothing, and nor does a judge who
-fails.
+no or withdrawal puts the share back to a half, and so does trusting a recorded function that wasn't
+trusted yet. A refusal changes nothing, and nor does a judge who fails.
 
 Where calls repeat, the suspects are counted by an estimate. A shared call beneath a confirmed one
 is taken to be probably right, and is asked about last.
@@ -177,6 +193,7 @@ judge.
 | One call with 5,000 direct calls | up to 5,000 | 0.2 s |
 | One call with 100,000 direct calls | up to 100,000 | 1 minute |
 | The same, from a notebook that confirms all but one | 1 | 0.1 s |
+| One call with a million direct calls, once you trust all but one | 1 | 0.03 s |
 
 A yes says nothing about a call's siblings, so a long row of direct calls can't be halved. Choosing
 a question takes time in proportion to the number of different calls.
@@ -205,8 +222,15 @@ to return, so its direct calls are that run's.
 - Once a question is answered, it's never asked again, whatever is answered or withdrawn later.
   Only suspects are asked about, and never a function that you trust or a call in your notebook.
 - Any answer for a recorded call but the outermost can be withdrawn. That leaves the suspects as
-  they'd be if it had never been given. It loses a suspect only if a no was carried, and then only
-  by making it trusted again or by handing the search to a waiting no.
+  they'd be if it had never been given. It loses a suspect only if a no was carried, or you trusted
+  a function after a no for one of its calls. Even then, that's only by leaving the withdrawn call
+  trusted, or by handing the search to a waiting no.
+- Once you've trusted a function during a session, neither `next` nor a run asks about a call of it,
+  whatever is answered, withdrawn or trusted later.
+- Trusting a function removes just its own calls from the suspects, apart from any that's known to
+  be wrong, and leaves the notebook alone. The suspects are then those of a session that starts from
+  that notebook with the function named. A name that's already trusted, or is nowhere in the
+  recording, changes nothing.
 - A session's notebook starts as the one that you gave. An accepted answer or withdrawal replaces
   that call's entry and puts it last, and a refusal leaves the notebook alone.
 - A session's notebook is always accepted for the same recording and trust, and gives the same
@@ -218,7 +242,8 @@ to return, so its direct calls are that run's.
   the same recording and trust, they alone get the same call blamed with no question.
 - An answer never adds a suspect, and an unsure one removes none. A refusal gives the right reason,
   and changes nothing, so the next question is the same.
-- The share starts at a half, and is a half again after each accepted yes, no or withdrawal.
+- The share starts at a half, and is a half again after each accepted yes, no or withdrawal, and
+  after you trust a recorded function that wasn't trusted yet.
 - Given a share and each call's count of suspects, the call that's picked is the nearest to the
   share, or the first to return of those that tie. One whose count is zero comes last. Working out
   the counts, and the shares that follow an "unsure", is only tested.
@@ -235,13 +260,14 @@ to return, so its direct calls are that run's.
   no proof of their own. To add one, add a line at the end of proved.stet.
 - `run` is proved for the judges in this package. One of those gives any series of answers, and can
   fail at any question.
-- Starting a session, `next`, `answer`, `withdraw`, `suspects`, `notebook` and `grounds` are proved
-  never to panic, unless memory runs out. For `enter`, `leave` and `run`, the proofs are about calls
-  that return or fail.
+- Starting a session, `next`, `answer`, `withdraw`, `trust`, `suspects`, `notebook` and `grounds`
+  are proved never to panic, unless memory runs out. For `enter`, `leave` and `run`, the proofs are
+  about calls that return or fail.
 
 ## What's only tested
 - The counts of suspects, and the series of shares. On generated trees, with any notebook, answers,
-  refusals, withdrawals and failing judges, each question is the one that a slow model asks.
+  refusals, withdrawals, later trust and failing judges, each question is the one that a slow model
+  asks.
 - That questions halve the search. Where no call repeats and the last answer wasn't "unsure", tests
   on generated trees find no question that would split the suspects more evenly.
 - Where calls repeat, the split is an estimate, and tests limit the number of questions. They put
@@ -252,8 +278,9 @@ to return, so its direct calls are that run's.
   were only measured.
 - That suspects, grounds, direct calls and unsettled calls are listed in order, and that the last
   two have no repeats. Generated trees are compared with a slow model.
-- Which carried entries outweigh trust, since the code and its claims share one table for that, and
-  that a notebook's order doesn't change the questions.
+- Which entries outweigh trust, since the code and its claims share one table for that, and that a
+  notebook's order doesn't change the questions.
+- That trusting a function and finishing the hunt takes under a second on a million direct calls.
 - That a notebook reads back from JSON, and that this page's two programs run as shown.
 - Which reason is given for a recording that isn't one tree, which reason and entry for a notebook
   that's refused, and how a call is printed.
