@@ -207,54 +207,71 @@ If you can judge only the innermost 100 calls of a chain of 5,000, a fault in th
 questions, and one in any of the 100 takes at most 66.
 
 ## What's proved
-All of this is proved of Recording and Session. A call that repeats stands for the first of its runs
-to return, so its direct calls are that run's.
+All of this is proved of Recording and Session, within the limits under "Where the proofs stop". A
+call that repeats stands for the first of its runs to return, so its direct calls are that run's.
 
+### Starting
 - A session starts for every recording that's one whole tree, and for no other. It knows every call
-  that you recorded, and all of each one's direct calls. A notebook is refused just when it lists a
-  call twice or says yes to the outermost call.
-- A call is blamed only when it's known to be wrong, and each of its recorded direct calls is
-  confirmed or trusted.
-- If the answers are true, the outermost call is really wrong, and a trusted call is right whenever
-  its own calls are, then the blamed call is really wrong, and its direct calls are really right.
-- A fault has the position and just the direct calls that you recorded. A doubt's `wrong` is known
-  to be wrong, and its `unsettled` are just the other suspects, each unsure or withdrawn.
-- Once a question is answered, it's never asked again, whatever is answered or withdrawn later.
-  Only suspects are asked about, and never a function that you trust or a call in your notebook.
-- Any answer for a recorded call but the outermost can be withdrawn. That leaves the suspects as
-  they'd be if it had never been given. It loses a suspect only if a no was carried, or you trusted
-  a function after a no for one of its calls. Even then, that's only by leaving the withdrawn call
-  trusted, or by handing the search to a waiting no.
-- Once you've trusted a function during a session, neither `next` nor a run asks about a call of it,
-  whatever is answered, withdrawn or trusted later.
-- Trusting a function removes just its own calls from the suspects, apart from any that's known to
-  be wrong, and leaves the notebook alone. The suspects are then those of a session that starts from
-  that notebook with the function named. A name that's already trusted, or is nowhere in the
-  recording, changes nothing.
+  that you recorded, and all of each one's direct calls.
+- A notebook is refused just when it lists a call twice or says yes to the outermost call.
+
+### Blame
+- A call is blamed only when it's the outermost or has a no in the notebook, and each of its direct
+  calls has a yes there, or is trusted and isn't known to be wrong.
+- The blamed call is really wrong, and its direct calls are really right, provided that your answers
+  are true, the outermost call is really wrong, and a trusted call is right whenever its own calls
+  are.
+- A fault has the position and just the direct calls that you recorded.
+- A fault's grounds are just the entries under "What a blame rests on", each once. As the notebook
+  for the same recording and trust, they alone get the same call blamed with no question.
+- A search ends undecided only if some suspect is unsure or withdrawn. The doubt's `wrong` is known
+  to be wrong, and its `unsettled` are all the other suspects, each unsure or withdrawn.
+
+### Suspects
+- The search follows the first no to return, of those that the outermost call reaches without
+  passing through a confirmed call. If there's none, it follows the outermost call.
+- `suspects()` lists that call and those beneath it, each once. It leaves out trusted calls,
+  confirmed calls, and any that are reached only through a confirmed one.
+- An answer never adds a suspect, and an unsure one removes none.
+- You can withdraw any answer for a recorded call but the outermost. That leaves the suspects as
+  they'd be if it had never been given.
+- A withdrawal can remove a suspect in only two ways. If you withdraw a no that outweighed your
+  trust, that call is trusted again. And if you carried a no into the session, the search can move
+  to a no that was waiting.
+- An answer or a withdrawal that's refused gives the right reason, and changes nothing.
+
+### Questions
+- You're asked only about suspects, and never about a function that you trust or a call in your
+  notebook. Once a question is answered, it's never asked again, whatever you do later.
+- Each question is the nearest to its share, but only one step of that is proved. Given a share and
+  each call's count of suspects, that step picks the nearest, or the first to return of those that
+  tie. A call whose count is zero comes last.
+- The share goes back to its starting value after each accepted yes, no or withdrawal, and after you
+  trust a recorded function that wasn't trusted yet.
+
+### Trusting a function during a hunt
+- From then on, neither `next` nor `run` asks about a call of it, whatever you do later.
+- Just its own calls leave the suspects, apart from any that's known to be wrong. The notebook stays
+  as it is.
+- The suspects are then those of a session that starts from that notebook with the function named.
+- A name that's already trusted, or is nowhere in the recording, changes nothing.
+
+### Notebooks
 - A session's notebook starts as the one that you gave. An accepted answer or withdrawal replaces
-  that call's entry and puts it last, and a refusal leaves the notebook alone.
+  that call's entry and puts it last.
 - A session's notebook is always accepted for the same recording and trust, and gives the same
   suspects and the same notebook.
-- The search follows the first no to return, of those that the outermost call reaches.
-- A blamed call is the outermost, or has a no in the notebook. Each of its direct calls has a yes
-  there, or is trusted and isn't known to be wrong.
-- A fault's grounds are just the entries that are described above, each once. As the notebook for
-  the same recording and trust, they alone get the same call blamed with no question.
-- An answer never adds a suspect, and an unsure one removes none. A refusal gives the right reason,
-  and changes nothing, so the next question is the same.
-- The share starts at a half, and is a half again after each accepted yes, no or withdrawal, and
-  after you trust a recorded function that wasn't trusted yet.
-- Given a share and each call's count of suspects, the call that's picked is the nearest to the
-  share, or the first to return of those that tie. One whose count is zero comes last. Working out
-  the counts, and the shares that follow an "unsure", is only tested.
-- `suspects()` lists every suspect once, and nothing else.
-- A run never gives its judge the same call twice, or one that was answered before. It keeps each
-  answer as the judge gave it, and changes no other. That holds if the judge fails too, and the
-  question that it failed on is then the next one.
-- A run ends if its judge does. It's undecided only if some answer is unsure or withdrawn, so on a
-  new session with no notebook, a judge who always says yes or no gets a call blamed.
+
+### Runs
+- A run never gives its judge the same call twice, or one that was answered before.
+- It keeps each answer as the judge gave it, and changes no other, even if the judge fails. The
+  question that the judge failed on is then the next one.
+- A run ends if its judge does. On a new session with no notebook, a judge who always says yes or no
+  gets a call blamed.
 
 ### Where the proofs stop
+- When the search chooses among noes or breaks a tie, it's proved to take the first in the session's
+  own list of calls. That this list is in the order that the calls returned is only tested.
 - Stet proves generic code one type at a time. Every claim is proved for four types of values: Int,
   Text, `List<Int>` and a variant that holds an Int or a Text. Other types run the same code, with
   no proof of their own. To add one, add a line at the end of proved.stet.
@@ -265,9 +282,10 @@ to return, so its direct calls are that run's.
   about calls that return or fail.
 
 ## What's only tested
-- The counts of suspects, and the series of shares. On generated trees, with any notebook, answers,
-  refusals, withdrawals, later trust and failing judges, each question is the one that a slow model
-  asks.
+- The rest of choosing a question: the counts of suspects, that the share starts at a half, the
+  shares after an "unsure", and that you're asked about the call that was picked. On generated
+  trees, with any notebook, answers, refusals, withdrawals, later trust and failing judges, each
+  question is the one that a slow model asks.
 - That questions halve the search. Where no call repeats and the last answer wasn't "unsure", tests
   on generated trees find no question that would split the suspects more evenly.
 - Where calls repeat, the split is an estimate, and tests limit the number of questions. They put
