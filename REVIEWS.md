@@ -64,3 +64,66 @@ chain of N, `total(k)` calls `total(k - 1)`, down to `total(1)`, and the fault i
    alone, and 12 to 24 s beside a chain of a million that the first few answers rule out.
 6. **A notebook of recursive values, such as syntax trees, can't be saved as README.md shows.** The
    compiler asks for `json.encode_deep`, which saved a value 100 levels deep and failed at 300.
+
+## 2027-01-08, of 1791773
+A second review of the same code, where the first didn't look. There's one new bug, about the number
+of questions. The findings above still stand.
+
+### What I tried
+All of it was through callers that aren't committed.
+- About 1,400 hunts in 20 cached algorithms, such as knapsack, matrix chains, shortest paths,
+  Viterbi, sorts and mutual recursions, with and without trust. The planted fault was blamed every
+  time. I compared the numbers of questions with those of a halver that counts exactly.
+- README.md's notebook program, with a file that's cut short, empty, doubled, badly edited or lists a
+  call twice. Each is refused with a reason, and isn't overwritten. A link works, and a million
+  entries load and save in 1.7 s.
+- Printing and JSON for Decimals, Moments, Bools, u64, nested lists and values of 100,000 items.
+- A million calls with patterned arguments, such as float bits, which took no longer than others. A
+  missed `leave`, and an outermost call that repeats inside itself.
+- `stet release` of the package, and of README.md's two programs in projects of their own.
+
+### Bug
+**1. Trusting a recursive function can stop the search from halving: 12 questions become 900.**
+
+Input: `series(n)` returns `series(n - 1) + total(n)`, calling them in that order, and `total(n)`
+returns `total(n - 1) + n`. Both stop at 1. The outermost call is `series(1000)`, `total(900)` adds
+one too many, and `series` is trusted. Every answer is a true yes or no.
+
+Right answer: `total(900)`, after about 10 questions. SPEC.md promises "questions that halve the
+search", and `total(500)` has 500 of the 1,001 suspects at or beneath it. Halving by hand through
+`answer` gets the blame after 10 answers. The package itself takes 10 if `series` makes its two calls
+in the other order, and 12 with nothing trusted. NOTES.md allows an estimate where calls repeat, but
+this is no better than reading the calls in order.
+
+What it did: it asked about `total(1)`, `total(2)`, `total(3)` and so on, and blamed the right call
+after **900** questions. With `series(5000)` and the fault in `total(4500)`, it took 4,500, against
+15 with nothing trusted. It's the same with or without a cache, and whether `series` is named at the
+start or by `trust`. Two more ways to see it:
+- With nothing trusted, and "unsure" for every `series`, it takes 1,899 questions, against 11 in the
+  other order.
+- A trusted `map(n)` calls `total(n)` and then a trusted `rest(n)`, which calls `map(n - 1)`. From
+  `map(700)`, a fault in `total(684)` takes 684 questions, where 10 would do.
+
+### For the owner to decide
+README.md or NOTES.md allows each of these, but it could hurt a user. The worst is first.
+
+1. **A cache that was filled before the recording gets an innocent call blamed, with no warning.**
+   `total` is cached, and faulty at 60. The program works out `total(80)`, and later I record
+   `total(100)`. The cache hit `total(80)` is blamed, with no direct calls. The package can't tell.
+   Should README.md say to empty caches before recording?
+2. **Trusting one of two functions that call each other turns 11 questions into 452.** In counting
+   domino tilings, with a cache, `a(n)` calls `a(n - 2)` and `b(n - 1)`, and `b(n)` calls `a(n - 1)`
+   and `b(n - 2)`. The outermost call is `a(1000)`, the fault is in `a(900)`, and `b` is trusted.
+   After nine questions `a(900)` is wrong and `a(898)` is right, so its direct calls are all
+   confirmed or trusted. Then come 443 more, about each earlier `a`, since trust doesn't cover the
+   calls that `b` makes. One yes for `b(899)` would end it, and does from a notebook, but `answer`
+   refuses it, and trust can't be taken back. Should `answer` accept a yes for a trusted call?
+3. **A program that reloads its notebook for each question gets the call next door after "unsure".**
+   That's how a command that takes one answer a run would work, and each session starts at a half.
+   README.md's chain of 5,000, which takes 16 questions, then takes **4,806**: 2500, 2499, 2501 and
+   so on, as before the ticket "After 'unsure', ask somewhere else". Reloading after every five
+   answers takes 4,195. Should the unsures at the end of a notebook carry the series on?
+4. **A reference that can't reach the fault takes minutes to end undecided.** On a chain of 100,000
+   with the fault in the 200th call, a judge that answers at once, and is unsure above the 100th,
+   gets 99,901 questions in 371 s. A chain of 30,000 takes 33 s. README.md warns of the questions,
+   but not of the time.
