@@ -1,11 +1,7 @@
 # Notes
 
 ## Open questions about the spec
-- Should trusting a function overrule a no that I've already given for one of its calls? The ticket
-  says that its calls are no longer suspects, but also that it's trusted like one named at the start
-  and that the notebook stays as it is. There a yes or a no outweighs trust, so overruling one would
-  break rule 9. So the answer stands until it's withdrawn: a call with a no can still be blamed, and
-  a yes still clears the calls beneath it.
+None.
 
 ## Rules that must always hold
 1. A call is blamed only when it's known to be wrong, and all its direct calls are confirmed or
@@ -70,3 +66,8 @@
 - A yes doesn't clear a shared call that another suspect made, since a right result can hide a wrong
   one.
 - A fault's grounds aren't a field of `Fault`. The session gives them on request.
+- A yes or a no that was given before its function was trusted stands until it's withdrawn.
+- `answer` refuses even a yes for a trusted call, although that could clear the calls beneath it.
+- Calls that are probably right come after all the other questions, even a long row of them.
+- A question needn't get quicker as calls are cleared, or while the answers are unsure.
+- A notebook of recursive values needn't be savable in the way that README.md shows.
