@@ -1,0 +1,93 @@
+// Hunts for a fault in a chain of totals, where total(n) returns total(n - 1) + n.
+import twentyq { Answer, Call, Recording, Session }
+
+// total(fault) adds one too many.
+fn total(n: Int, fault: Int) -> Int {
+  n * (n + 1) / 2 + if n >= fault { 1 } else { 0 }
+}
+
+// With a cache, `cached` is the highest total that has been worked out.
+data Program { recording: Recording<Int>, fault: Int, has_cache: Bool, cached: Int = 0 }
+
+fn Program.new(fault: Int, has_cache: Bool = false) -> Program {
+  Program { recording: Recording<Int>.new(), fault, has_cache }
+}
+
+fn Program.leave(edit self, value: Int) -> Int {
+  @recording.leave(value) catch _ { panic("the call was entered") }
+  value
+}
+
+fn Program.total(edit self, n: Int) -> Int {
+  innermost = @cached.clamp(1, n)
+  for k in reverse innermost..n + 1 { @recording.enter("total", [k]) }
+  for k in innermost..n { _ = @leave(total(k, @fault)) }
+  if @has_cache { @cached = max(@cached, n) }
+  @leave(total(n, @fault))
+}
+
+fn Program.series(edit self, n: Int, is_total_first: Bool) -> Int {
+  @recording.enter("series", [n])
+  var sum = 0
+  if is_total_first { sum += @total(n) }
+  if n > 1 { sum += @series(n - 1, is_total_first) }
+  if not is_total_first { sum += @total(n) }
+  @leave(sum)
+}
+
+fn Program.map(edit self, n: Int) -> Int {
+  @recording.enter("map", [n])
+  first = @total(n)
+  @recording.enter("rest", [n])
+  rest = if n > 1 { @map(n - 1) } else { 0 }
+  _ = @leave(rest)
+  @leave(first + rest)
+}
+
+// Knows the totals up to `limit`. Any other call that these hunts ask about is right.
+fn judge(call: Call<Int>, limit: Int) -> Answer {
+  if call.function != "total" { return :yes }
+  n = call.arguments[0]
+  if n > limit { :unsure } else if call.result == n * (n + 1) / 2 { :yes } else { :no }
+}
+
+// Returns how many questions it takes to blame total(fault).
+fn questions(take session: Session<Int>, fault: Int, limit: Int = Int.max_value()) -> Int {
+  var count = 0
+  conclusion = session.run(call => {
+    count += 1
+    judge(call, limit)
+  })
+
+  expect conclusion is :blamed(found) and "{found.call}" == "total({fault}) = {total(fault, fault)}"
+  count
+}
+
+test "a trusted series is halved, with or without a cache, in either order, whenever it's trusted" {
+  var program = Program(900, has_cache: each(false, true))
+  _ = program.series(1_000, is_total_first: each(false, true))
+  var later = Session(program.recording)
+  later.trust("series")
+  expect questions(Session(program.recording, ["series"]), 900) <= 20
+  expect questions(later, 900) <= 20
+}
+
+type SeriesFault = Int where 1 <= it <= 1_000
+
+test "a trusted series is halved wherever the fault is" (fault: SeriesFault, is_total_first: Bool) {
+  var program = Program(fault, has_cache: true)
+  _ = program.series(1_000, is_total_first)
+  expect questions(Session(program.recording, ["series"]), fault) <= 20
+}
+
+test "a trusted series of 5,000 is halved" {
+  var program = Program(4_500, has_cache: true)
+  _ = program.series(5_000, is_total_first: each(false, true))
+  expect questions(Session(program.recording, ["series"]), 4_500) <= 20
+}
+
+test "a trusted map that recurses through a helper is halved" {
+  var program = Program(684, has_cache: each(false, true))
+  _ = program.map(700)
+  expect questions(Session(program.recording, ["map", "rest"]), 684) <= 20
+}
