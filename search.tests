@@ -265,6 +265,39 @@ test "trusted calls don't count toward a half" {
   expect search_of(ladder(10, 1), trusted: [0, 1, 2, 3]).next() == :ask(6)
 }
 
+// The trusted calls that return after one level of a recursion. Each calls the trusted call before
+// it, and a number picks a further direct call, by how far back it is.
+type Level = List<Picks> where it.size <= 3
+type Picks = List<u8> where it.size <= 2
+type Levels = List<Level> where it.size <= 60
+
+fn add_call(edit callees: List<List<Size>>, previous: Size?, picks: [u8]) -> Size {
+  var own = Set<Size>()
+  for pick in picks {
+    if not callees.is_empty() { own.add(callees.size - 1 - Int(pick) % callees.size) }
+  }
+
+  if previous is some(call) { own.add(call) }
+  callees.push(own.keys())
+  callees.size - 1
+}
+
+test "a recursion takes one question for each halving, whatever trusted calls share it" (
+  levels: Levels,
+) {
+  var callees = List<List<Size>>(), recursion = List<Size>(), trusted = List<Size>()
+  for level in levels {
+    recursion.push(add_call(edit callees, recursion.last(), []))
+    for picks in level { trusted.push(add_call(edit callees, trusted.last(), picks)) }
+  }
+
+  callees.push(trusted.last_items(1) + recursion.last_items(1))
+  search = search_of(callees, trusted.map(call => Int(call)))
+  for fault in recursion {
+    expect questions_to_find(search, fault) <= recursion.size.bit_width()
+  }
+}
+
 test "a shared call beneath a confirmed one is a suspect, but doesn't count toward a half" {
   var search = search_of(ladder(20, 2))
   search.answer(9, :yes)

@@ -44,8 +44,9 @@ fn Program.map(edit self, n: Int) -> Int {
   @leave(first + rest)
 }
 
-// Knows the totals up to `limit`. Any other call that these hunts ask about is right.
+// Knows the totals up to `limit`, and no series. Any other call that it's asked about is right.
 fn judge(call: Call<Int>, limit: Int) -> Answer {
+  if call.function == "series" { return :unsure }
   if call.function != "total" { return :yes }
   n = call.arguments[0]
   if n > limit { :unsure } else if call.result == n * (n + 1) / 2 { :yes } else { :no }
@@ -70,6 +71,12 @@ test "a trusted series is halved, with or without a cache, in either order, when
   later.trust("series")
   expect questions(Session(program.recording, ["series"]), 900) <= 20
   expect questions(later, 900) <= 20
+}
+
+test "a series that I can't judge is no more in the way than one that I trust" {
+  var program = Program(900, has_cache: true)
+  _ = program.series(1_000, is_total_first: each(false, true))
+  expect questions(Session(program.recording), 900) <= 20
 }
 
 type SeriesFault = Int where 1 <= it <= 1_000
