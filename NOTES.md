@@ -38,6 +38,7 @@ None.
   suspects that the next question will use. If the estimate changes during a series, the series goes
   on from where it was.
 - A shared call counts toward the share of its deepest caller, or of the first of those to return.
+  Only calls that can still be asked about add to a depth, so trusted, unsure and withdrawn ones don't.
 - A shared call beneath a confirmed one stays a suspect, but is taken to be probably right. It
   doesn't count toward a share, and such calls are asked about last, the latest to return first.
   That ends once the search follows a no that returned before the confirmed one. After two noes for

@@ -247,7 +247,15 @@ fn Search.probably_right(self, first: Size, lead: Size) -> List<Bool> {
   is_beneath
 }
 
-// Gives the length of the longest way from the lead down to each call that's in play.
+// A call's callees are deeper than it is only if it can be asked about. Otherwise a way through
+// trusted calls, which no question can cut, would take a recursion apart call by call.
+fn Search.depth_added(self, call: Size) -> Int {
+  require call < @marks.size
+
+  if @marks[call] is :unasked { 1 } else { 0 }
+}
+
+// Gives the most unasked calls on any way from the lead down to each call that's in play.
 fn Search.depths(self, first: Size, lead: Size, in_play: [Bool]) -> List<Int> {
   require lead < @marks.size, in_play.size == @marks.size
   claim result.size == @marks.size and every depth in result { depth <= @marks.size }
@@ -257,7 +265,8 @@ fn Search.depths(self, first: Size, lead: Size, in_play: [Bool]) -> List<Int> {
     invariant every call in 0..depths.size { depths[call] <= @marks.size - call }
 
     if not in_play[caller] { continue }
-    for callee in @callees[caller] { depths[callee] = max(depths[callee], depths[caller] + 1) }
+    below = depths[caller] + @depth_added(caller)
+    for callee in @callees[caller] { depths[callee] = max(depths[callee], below) }
   }
 
   depths
@@ -280,12 +289,13 @@ fn Search.weights(self, first: Size, lead: Size, in_play: [Bool]) -> List<Int> {
     invariant are_uncounted(uncounted, weights, is_counted) and uncounted.sum() <= caller
 
     if not in_play[caller] or is_counted[caller] { continue }
+    below = depths[caller] + @depth_added(caller)
     var weight = if @marks[caller] == :trusted { 0 } else { 1 }
     for callee in @callees[caller] {
       invariant are_uncounted(uncounted, weights, is_counted)
       invariant 0 <= weight and uncounted.sum() + weight <= caller + 1
 
-      if is_counted[callee] or depths[callee] > depths[caller] + 1 { continue }
+      if is_counted[callee] or depths[callee] > below { continue }
       weight += weights[callee]
       is_counted[callee] = true
       spec uncounted = uncounted.with_item_at(callee, 0)

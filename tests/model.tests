@@ -135,16 +135,23 @@ fn Model.probably_right(self) -> Set<Call<Int>> {
   beneath
 }
 
-// Estimates the suspects at or beneath each call, and leaves out a call that has none. A suspect
-// counts for the calls on its longest way up to the lead, unless it's probably right.
+// The suspects that can still be asked about.
+fn Model.unasked(self) -> Set<Call<Int>> {
+  @suspects().difference(Set.of(@notebook.map(entry => entry.call) + [@nodes[0].call]))
+}
+
+// Estimates the suspects at or beneath each call, and leaves out a call that has none. Unless it's
+// probably right, a suspect counts along the way up to the lead that has the most unasked calls.
 fn Model.counts(self) -> Map<Call<Int>, Int> {
   lead = @lead()
+  unasked = @unasked()
   var ways = Map<Call<Int>, List<Call<Int>>>()
   ways[lead] = [lead]
   for caller in @in_return_order(@reached_from(lead)).reversed() {
     for callee in @callees(caller) {
       way = ways[caller] + [callee]
-      if way.size >= (ways.get(callee)?.size else 0) { ways[callee] = way }
+      most = ways.get(callee)?.count(call => unasked.has(call)) else 0
+      if way.count(call => unasked.has(call)) >= most { ways[callee] = way }
     }
   }
 
