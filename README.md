@@ -45,10 +45,21 @@ fn main() {
 That prints `The fault is in factorial(7) = 5000`.
 
 Arguments and results can be of any type that can be a Map's key, such as Text or a variant of your
-own. A float can't, so record its `bits()` or its text. A function's arguments have to include all
-that its result depends on, even the name of a function that it was passed, or the wrong call can be
-blamed. If you already have a tree or a log, walk it, and call `enter` before each call's own calls
-and `leave` after them.
+own. A float can't, so record its `bits()` or its text. If you already have a tree or a log, walk
+it, and call `enter` before each call's own calls and `leave` after them.
+
+A recording can't show what you left out of it, so follow these two rules, or an innocent call
+can be blamed with no warning:
+
+- **Empty your caches before you record.** A hit on a result that was cached earlier has none of the
+  work beneath it, so if that result is wrong, the hit is blamed. Say that a cached `total` is faulty
+  at 60. If you work out `total(80)` and then record `total(100)`, the blame goes to `total(80)`.
+  A cache that fills during the recording does no harm.
+- **Record all that a result depends on among the arguments,** even a visited set, or the name of a
+  function that was passed. Calls with the same function, arguments and result are taken to be one
+  call, and only the first to return is searched. Say that in a graph walk, `reaches("a")` meets
+  itself again, already visited, and both return false. Without the visited set, the inner call
+  stands for the outer one, and is blamed with no question.
 
 | Call | What it does |
 |-|-|

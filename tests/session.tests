@@ -112,3 +112,25 @@ test "a call that wasn't recorded is refused" {
 }
 
 test "a session needs a whole tree" { expect Session(Recording<Text>.new()) fails :empty }
+
+// reaches("a") calls reaches("b"), which meets "a" again and then calls a faulty neighbors("b").
+fn graph_walk(records_visited: Bool) -> Session<Text> {
+  var recording = Recording<Text>.new()
+  for (node, visited) in [("a", ""), ("b", "a"), ("a", "a b")] {
+    recording.enter("reaches", if records_visited { [node, visited] } else { [node] })
+  }
+
+  recording.leave("false")
+  recording.enter("neighbors", ["b"])
+  recording.leave("")
+  for _ in 0..2 { recording.leave("false") }
+  Session(recording)
+}
+
+test "a walk that meets itself gets the inner call blamed, unless its visited set is recorded" {
+  expect graph_walk(records_visited: false).next() is :done(:blamed(inner)) and inner.position == 2
+
+  var session = graph_walk(records_visited: true)
+  conclusion = session.run(call => if call.arguments == ["a", "a b"] { :yes } else { :no })
+  expect conclusion is :blamed(fault) and fault.call.function == "neighbors"
+}

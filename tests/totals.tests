@@ -102,3 +102,12 @@ test "a trusted map that recurses through a helper is halved" {
   _ = program.map(700)
   expect questions(Session(program.recording, ["map", "rest"]), 684) <= 20
 }
+
+test "a cache that was filled before the recording gets its hit blamed, and an empty one doesn't" {
+  (cached, blamed) = each((80, 80), (0, 60))
+  var program = Program { ..Program(60, has_cache: true), cached }
+  _ = program.total(100)
+  var session = Session(program.recording)
+  expect session.run(call => judge(call, 100)) is :blamed(fault)
+    and fault.call.arguments == [blamed]
+}
