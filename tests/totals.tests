@@ -1,5 +1,6 @@
 // Hunts for a fault in a chain of totals, where total(n) returns total(n - 1) + n.
 import twentyq { Answer, Call, Recording, Session }
+import ./helpers { named, yes }
 
 // total(fault) adds one too many.
 fn total(n: Int, fault: Int) -> Int {
@@ -110,4 +111,37 @@ test "a cache that was filled before the recording gets its hit blamed, and an e
   var session = Session(program.recording)
   expect session.run(call => judge(call, 100)) is :blamed(fault)
     and fault.call.arguments == [blamed]
+}
+
+const is_positive = named("is_positive", 1)
+
+// report() calls is_positive(), which is right although it works out total(5000). Then it calls a
+// right chain of `counted` other calls, and total(5000) itself.
+fn checked_total(fault: Int, counted: Int = 0) -> Recording<Int> {
+  var program = Program(fault)
+  program.recording.enter("report", [])
+  program.recording.enter("is_positive", [])
+  _ = program.total(5_000)
+  program.recording.leave(1)
+  for n in reverse 1..counted + 1 { program.recording.enter("count", [n]) }
+  for n in 1..=counted { program.recording.leave(n) }
+  value = program.total(5_000)
+  program.recording.leave(value)
+  program.recording
+}
+
+test "a yes above the totals doesn't stop the series of shares" {
+  session = Session.from_notebook(checked_total(60), [yes(is_positive)])
+  expect questions(session, 60, limit: 100) <= 25
+  expect questions(session, 60) <= 13
+}
+
+test "under a yes, a fault in any of the innermost 100 totals takes few questions" {
+  fault = each(1..=100)
+  session = Session.from_notebook(checked_total(fault), [yes(is_positive)])
+  expect questions(session, fault, limit: 100) <= 80
+}
+
+test "the shares reach the totals once the other questions are used up" {
+  expect questions(Session(checked_total(60, counted: 5_000)), 60, limit: 100) <= 40
 }
