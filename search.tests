@@ -306,6 +306,39 @@ test "a shared call beneath a confirmed one is a suspect, but doesn't count towa
   expect search.next() == :ask(8)
 }
 
+type SharedCalls = List<Picks> where 1 <= it.size <= 60
+
+// The root makes the last of the shared calls, a check that's confirmed, and a row of other calls.
+// The two searches differ in whether the check made the shared calls too.
+test "after an unsure, calls that are probably right count like any others once only they are left" (
+  shared_calls: SharedCalls,
+  row_size: u8,
+) {
+  var callees = List<List<Size>>()
+  for at, picks in shared_calls { _ = add_call(edit callees, Size.of(at - 1), picks) }
+  check = add_call(edit callees, none, [])
+  row = List.filled_by(row_size, _ => add_call(edit callees, none, []))
+  callees.push([check - 1, check] + row)
+  var plain = search_of(callees, carried: [(check, :yes)])
+  callees[check].push(check - 1)
+  var checked = search_of(callees, carried: [(check, :yes)])
+
+  for call in row {
+    checked.answer(0, :unsure)
+    expect checked.next() == :ask(call)
+    checked.answer(call, :yes)
+    plain.answer(call, :yes)
+  }
+
+  var move = Move.ask(0)
+  while move is :ask(call) {
+    checked.answer(call, :unsure)
+    plain.answer(call, :unsure)
+    move = checked.next()
+    expect move == plain.next()
+  }
+}
+
 test "a confirmed call is no guide once a call beneath it is wrong" {
   var search = search_of(ladder(20, 2))
   search.answer(10, :yes)
