@@ -44,6 +44,9 @@ None.
   That ends once the search follows a no that returned before the confirmed one. After two noes for
   each halving of the recording's different calls, it holds only for every other question. Carried
   noes for recorded calls count toward that, even while they wait.
+- After an "unsure", if only calls that are probably right are left to ask about, they count like
+  any other suspects. That goes on when the series starts over, and ends at the next yes, no,
+  withdrawal or new trust.
 - A call is printed with its text in quotes, and with escapes, as in `trim("a ") = "a"`.
 - A question that gets no answer, as when the judge fails, is still the next question.
 - A trusted name that's nowhere in the recording is ignored.

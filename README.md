@@ -190,7 +190,8 @@ no or withdrawal puts the share back to a half, and so does trusting a recorded 
 trusted yet. A refusal changes nothing, and nor does a judge who fails.
 
 Where calls repeat, the suspects are counted by an estimate. A shared call beneath a confirmed one
-is taken to be probably right, and is asked about last.
+is taken to be probably right, and is asked about last. After an "unsure", if only such calls are
+left to ask about, they count like any other suspects, and the series of shares applies to them.
 
 "Unsure" clears nothing, and the search ends undecided only when nothing is left to ask. So if you
 can't judge the calls around the fault, you may still be asked about every call that you can't

@@ -46,10 +46,26 @@ Refusal is Shown {
 
 pub type Move = ask(Size) | blame(Size) | undecided(Size)
 
-// The part of the suspects that a question should have at or beneath it.
-data Share { numerator: Size, denominator: Size } where 0 < numerator < denominator
+// The part of the suspects that a question should have at or beneath it. A half can come after an
+// unsure too, since the series starts over.
+data Share { numerator: Size, denominator: Size, is_after_unsure: Bool }
+  where 0 < numerator < denominator
 
-const half = Share { numerator: 1, denominator: 2 }
+const half = Share { numerator: 1, denominator: 2, is_after_unsure: false }
+
+// The share that follows an "unsure". The series is a half, a quarter, three quarters, an eighth,
+// seven eighths and so on, and starts over where the next small share is less than one suspect.
+fn Share.next(self, suspects: Size) -> Share {
+  (numerator, denominator) = if @numerator < @denominator - 1 {
+    (@denominator - 1, @denominator)
+  } else if suspects < 2 * @denominator {
+    (1, 2)
+  } else {
+    (1, 2 * @denominator)
+  }
+
+  Share { numerator, denominator, is_after_unsure: true }
+}
 
 // Gives this share of `total` in quarters. One that falls between two halves is put midway between
 // them, so the same whole numbers are nearest to it, and the rounding makes no new tie.
@@ -247,6 +263,28 @@ fn Search.probably_right(self, first: Size, lead: Size) -> List<Bool> {
   is_beneath
 }
 
+// Says of each call whether it's left out of the counts. One that's probably right is, or a yes
+// would hardly narrow the search where calls are shared. But once only those are left to ask about,
+// an unsure brings them back, since no share could pick among them.
+fn Search.left_out(
+  self,
+  first: Size,
+  lead: Size,
+  in_play: [Bool],
+  is_after_unsure: Bool,
+) -> List<Bool> {
+  require lead < @marks.size, in_play.size == @marks.size
+  claim result.size == @marks.size
+
+  is_beneath = @probably_right(first, lead)
+  if not is_after_unsure { return is_beneath }
+  for call in first..lead {
+    if in_play[call] and @marks[call] is :unasked and not is_beneath[call] { return is_beneath }
+  }
+
+  List.filled(@marks.size, false)
+}
+
 // A call's callees are deeper than it is only if it can be asked about. Otherwise a way through
 // trusted calls, which no question can cut, would take a recursion apart call by call.
 fn Search.depth_added(self, call: Size) -> Int {
@@ -274,14 +312,20 @@ fn Search.depths(self, first: Size, lead: Size, in_play: [Bool]) -> List<Int> {
 
 // Counts the suspects at or beneath each call. One that has several callers is counted under the
 // deepest, so that a recursion stays in one piece whatever else uses its results. A tie goes to the
-// first to return. One that's probably right isn't counted at all, or a yes would hardly narrow the
-// search where calls are shared.
-fn Search.weights(self, first: Size, lead: Size, in_play: [Bool]) -> List<Int> {
+// first to return.
+fn Search.weights(
+  self,
+  first: Size,
+  lead: Size,
+  in_play: [Bool],
+  is_after_unsure: Bool,
+) -> List<Int> {
   require lead < @marks.size, in_play.size == @marks.size
   claim result.size == @marks.size and every weight in result { 0 <= weight <= @marks.size }
 
   depths = @depths(first, lead, in_play)
-  var weights = List.filled(in_play.size, 0), is_counted = @probably_right(first, lead)
+  var weights = List.filled(in_play.size, 0)
+  var is_counted = @left_out(first, lead, in_play, is_after_unsure)
 
   // No sum can overflow, since each weight passes to at most one caller.
   spec var uncounted = weights
@@ -308,17 +352,12 @@ fn Search.weights(self, first: Size, lead: Size, in_play: [Bool]) -> List<Int> {
   weights
 }
 
-// The share that follows an "unsure". The series is a half, a quarter, three quarters, an eighth,
-// seven eighths and so on, and starts over where the next small share is less than one suspect.
-fn Search.next_share(self, in_play: [Bool]) -> Share {
+// How many suspects the next question will count, if it comes after an unsure.
+fn Search.count_after_unsure(self, in_play: [Bool]) -> Size {
   require in_play.size == @marks.size
 
-  parts = @share.denominator
-  if @share.numerator < parts - 1 { return Share { numerator: parts - 1, denominator: parts } }
-
   lead = @lead()
-  total = @weights(0, lead, in_play)[lead]
-  if total < 2 * parts { half } else { Share { numerator: 1, denominator: 2 * parts } }
+  @weights(0, lead, in_play, is_after_unsure: true)[lead]
 }
 
 // Returns the unasked suspect whose weight is nearest to the share. A tie goes to the call that
@@ -335,7 +374,7 @@ fn Search.best_question(self, lead: Size, in_play: [Bool]) -> Size? {
   }
 
   claim if result is some(call) and in_play.find(true) is some(from) {
-    counts = @weights(from, lead, in_play)
+    counts = @weights(from, lead, in_play, @share.is_after_unsure)
     every other in 0..@marks.size {
       if in_play[other] and @marks[other] == :unasked {
         is_asked_first(@share, counts, counts[lead], call, other)
@@ -344,7 +383,7 @@ fn Search.best_question(self, lead: Size, in_play: [Bool]) -> Size? {
   }
 
   first = try in_play.find(true)
-  weights = @weights(first, lead, in_play)
+  weights = @weights(first, lead, in_play, @share.is_after_unsure)
   aim = @share.in_quarters(weights[lead])
   farthest = Int.max_value()
   var best: Size? = none, nearest = farthest
@@ -453,7 +492,7 @@ pub fn Search.answer(edit self, call: Size, answer: Answer) fails Refusal {
   proof answer_narrows(@callees, old @marks, @marks, @root, call)
   proof only_yes_and_no_matter(@callees, old @marks, @marks, @root)
   proof only_yes_and_no_matter(@callees, old @marks, @marks.with_item_at(call, :unasked), @root)
-  @share = if answer == :unsure { @next_share(in_play) } else { half }
+  @share = if answer == :unsure { @share.next(@count_after_unsure(in_play)) } else { half }
 }
 
 // The call doesn't go back to being unasked, since nothing is asked about twice.

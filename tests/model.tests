@@ -20,6 +20,7 @@ data Model {
   notebook: List<Entry<Int>> = [],
   trusted: List<Text> = ["library"],
   place: Int = 0,
+  is_after_unsure: Bool = false,
 }
 
 // With `all_different`, no call repeats.
@@ -140,8 +141,15 @@ fn Model.unasked(self) -> Set<Call<Int>> {
   @suspects().difference(Set.of(@notebook.map(entry => entry.call) + [@nodes[0].call]))
 }
 
-// Estimates the suspects at or beneath each call, and leaves out a call that has none. Unless it's
-// probably right, a suspect counts along the way up to the lead that has the most unasked calls.
+// Suspects that are probably right count only after an unsure, if no other is left to ask about.
+fn Model.counted(self) -> Set<Call<Int>> {
+  probably_right = @probably_right()
+  if @is_after_unsure and probably_right.has_all(@unasked()) { return @suspects() }
+  @suspects().difference(probably_right)
+}
+
+// Estimates the suspects at or beneath each call, and leaves out a call that has none. A suspect
+// counts along the way up to the lead that has the most unasked calls.
 fn Model.counts(self) -> Map<Call<Int>, Int> {
   lead = @lead()
   unasked = @unasked()
@@ -156,7 +164,7 @@ fn Model.counts(self) -> Map<Call<Int>, Int> {
   }
 
   var counts = Map<Call<Int>, Int>()
-  for suspect in @suspects().difference(@probably_right()) {
+  for suspect in @counted() {
     for call in ways[suspect] { counts.increment(call) }
   }
 
@@ -172,6 +180,17 @@ fn share_at(place: Int) -> F64 {
 // How many suspects the next question should have at or beneath it.
 fn Model.aim(self) -> F64 { share_at(@place) * F64(@counts()[@lead()]) }
 
+fn Model.move_along_series(edit self) {
+  @is_after_unsure = true
+  @place += 1
+  if @place % 2 == 1 and @aim() < 1.0 { @place = 0 }
+}
+
+fn Model.end_series(edit self) {
+  @is_after_unsure = false
+  @place = 0
+}
+
 fn Model.write(edit self, call: Call<Int>, verdict: Verdict) {
   @notebook.retain(entry => entry.call != call)
   @notebook.push(Entry { call, verdict })
@@ -180,20 +199,19 @@ fn Model.write(edit self, call: Call<Int>, verdict: Verdict) {
 fn Model.answer(edit self, call: Call<Int>, answer: Answer) {
   @write(call, Verdict.from_name(answer.name) else panic("every answer is a verdict"))
   @answers[call] = answer
-  @place = if answer == :unsure { @place + 1 } else { 0 }
-  if @place % 2 == 1 and @aim() < 1.0 { @place = 0 }
+  if answer == :unsure { @move_along_series() } else { @end_series() }
 }
 
 fn Model.withdraw(edit self, call: Call<Int>) {
   @write(call, :withdrawn)
   @answers.swap_remove(call)
-  @place = 0
+  @end_series()
 }
 
 fn Model.trust(edit self, function: Str) {
   if @trusted.has(function) or @nodes.all(node => node.call.function != function) { return }
   @trusted.push(function)
-  @place = 0
+  @end_series()
 }
 
 // The question that the rules call for, when the calls in `asked` have had an answer.
@@ -369,7 +387,7 @@ test "a function that's trusted at any point is like one that was named at the s
 
     resumed = model.session_from(session.notebook())
     expect resumed.suspects() == session.suspects()
-    if model.place == 0 { expect resumed.next() == session.next() }
+    if not model.is_after_unsure { expect resumed.next() == session.next() }
     for action in round.actions { check_action(edit session, edit model, edit asked, action) }
   }
 }
