@@ -30,8 +30,19 @@ test "a notebook has the last thing that was said about each call" {
   expect resumed.next() == :ask(step(11))
 }
 
-test "the share starts at a half, even after a carried unsure" {
-  expect Session.from_notebook(chain(), [unsure(step(8))]).next() == :ask(step(7))
+fn first_question(take entries: List<Entry<Int>>) -> Int {
+  :ask(call) = Session.from_notebook(chain(), entries).next() else panic("nothing is asked")
+  call.arguments[0]
+}
+
+test first_question {
+  [unsure(step(8))]                                => 4
+  [unsure(step(8)), unsure(step(4))]               => 12
+  [yes(step(1)), unsure(step(8)), unsure(step(4))] => 12
+  [unsure(step(8)), unsure(step(4)), yes(step(1))] => 9
+  [unsure(step(8)), withdrawn(step(4))]            => 7
+  [unsure(step(8)), yes(gone), no(step(16))]       => 4
+  [no(step(12)), unsure(step(14))]                 => 6
 }
 
 test "an answer that's given again goes last" {

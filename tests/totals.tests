@@ -145,3 +145,20 @@ test "under a yes, a fault in any of the innermost 100 totals takes few question
 test "the shares reach the totals once the other questions are used up" {
   expect questions(Session(checked_total(60, counted: 5_000)), 60, limit: 100) <= 40
 }
+
+test "a hunt that reloads its notebook asks the same questions as one that doesn't" {
+  answers_per_run = each(1, 5)
+  var program = Program(60)
+  _ = program.total(5_000)
+  var session = Session(program.recording)
+  for at, n in [2500, 1250, 3750, 625, 4375, 312, 4687, 156, 4844, 78, 39, 58, 68, 63, 60, 59] {
+    :ask(call) = session.next() else panic("the hunt ended early")
+    expect call.arguments == [n]
+    session.answer(call, judge(call, limit: 100))
+    if (at + 1) % answers_per_run == 0 {
+      session = Session.from_notebook(program.recording, session.notebook())
+    }
+  }
+
+  expect questions(session, 60) == 0
+}
