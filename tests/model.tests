@@ -489,6 +489,15 @@ test "with no repeats, and unless the last answer was unsure, no question would 
 }
 
 // Drawn answers are seldom unsure for long enough to reach the end of the series.
+fn mostly_unsure(size: Size, known: [(u8, Answer)]) -> List<Answer> {
+  var replies = List.filled(size, Answer.unsure)
+  for (at, answer) in known {
+    if at < replies.size { replies[at] = answer }
+  }
+
+  replies
+}
+
 test "someone who is unsure of all but a few calls gets the model's questions to the end" (
   first: Start,
   rest: FewStarts,
@@ -496,13 +505,25 @@ test "someone who is unsure of all but a few calls gets the model's questions to
   known: List<(u8, Answer)>,
 ) {
   var model = model_of(first, rest, all_different), asked = Set<Call<Int>>()
-  var session = model.session(), replies = List.filled(rest.size, Answer.unsure)
-  for (at, answer) in known {
-    if at < replies.size { replies[at] = answer }
-  }
-
-  check_run(edit session, edit model, edit asked, replies)
+  var session = model.session()
+  check_run(edit session, edit model, edit asked, mostly_unsure(rest.size, known))
   expect model.question(asked) is none
+}
+
+test "with no repeats, reloading never changes the next question if I only answer what I'm asked" (
+  first: Start,
+  rest: FewStarts,
+  notes: List<Note>?,
+  known: List<(u8, Answer)>,
+) {
+  var model = model_of(first, rest, true)
+  if notes is some(carried) { model.carry(carried) }
+  var session = model.session_from(model.notebook)
+  for answer in mostly_unsure(rest.size, known) {
+    :ask(call) = session.next() else break
+    session.answer(call, answer)
+    expect model.session_from(session.notebook()).next() == session.next()
+  }
 }
 
 // Records f(n), which calls f(n - 1) and f(n - 2) unless it has been cached.
