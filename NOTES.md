@@ -1,7 +1,10 @@
 # Notes
 
 ## Open questions about the spec
-None.
+- Does rule 12 cover a hunt in which I trust a function just after an "unsure"? That puts the share
+  back to a half, but trust isn't in the notebook, so a reload counts the unsures from before it. To
+  agree, the running session would have to ask other questions than it did, which the ticket rules
+  out. So trusting a function is taken to be more than answering what I'm asked.
 
 ## Rules that must always hold
 1. A call is blamed only when it's known to be wrong, and all its direct calls are confirmed or
@@ -26,6 +29,8 @@ None.
     blamed with no question.
 11. A function that I trust during a session is from then on trusted like one that I named at the
     start. That's never refused, can't be taken back, and leaves the notebook as it is.
+12. Where no call repeats and I only answer what I'm asked, reloading my notebook with the same trust
+    never changes the next question. A notebook's order affects only the share that I start with.
 
 ## Other rules
 - The outermost call is wrong by assumption. That can't be withdrawn, and like any other no, it
@@ -36,7 +41,7 @@ None.
 - A session looks for one fault. An answer is refused for a call that's trusted or cleared.
 - Whether the series of shares starts over is decided as each "unsure" is accepted, by the count of
   suspects that the next question will use. If the estimate changes during a series, the series goes
-  on from where it was.
+  on from where it was. For carried unsures, it's decided by the count for the first question.
 - A shared call counts toward the share of its deepest caller, or of the first of those to return.
   Only calls that can still be asked about add to a depth, so trusted, unsure and withdrawn ones don't.
 - A shared call beneath a confirmed one stays a suspect, but is taken to be probably right. It

@@ -155,8 +155,9 @@ The fault is in square(3) = 6
 ```
 
 ### Starting from a notebook
-A notebook can be used with any recording and any trusted names. Its order doesn't affect the
-search. Starting takes time in proportion to the recording plus the notebook.
+A notebook can be used with any recording and any trusted names. Its order can affect the share
+that a session starts with, and nothing else in the search. Starting takes time in proportion to the
+recording plus the notebook.
 
 - An entry for a recorded call counts as your answer or withdrawal, even if the call isn't a
   suspect. You can withdraw a carried answer like any other.
@@ -181,13 +182,18 @@ it's the outermost call. Each appears once, in the order that the calls first re
 A question aims at a share of the suspects. It's about the unasked suspect whose number of suspects,
 at or beneath it, is nearest to that share. A tie goes to the call that returned first.
 
-The share starts at a half in each session. After one "unsure" it's a quarter, after two in a row
-three quarters, then an eighth, seven eighths, a sixteenth, and so on. Where the next small share
-would be less than one suspect, the series starts over at a half.
+The share starts at a half. After one "unsure" it's a quarter, after two in a row three quarters,
+then an eighth, seven eighths, a sixteenth, and so on. Where the next small share would be less than
+one suspect, the series starts over at a half.
 
 Every accepted "unsure" counts, whether or not it's about the call that was asked. An accepted yes,
 no or withdrawal puts the share back to a half, and so does trusting a recorded function that wasn't
 trusted yet. A refusal changes nothing, and nor does a judge who fails.
+
+A session carries the series on from the end of its notebook. It counts each unsure about a suspect
+that comes after the last yes, no or withdrawn entry, and passes over entries for the outermost call
+and for calls that aren't recorded. So where no call repeats, and all you do is answer what you're
+asked, reloading your notebook with the same trust never changes the next question.
 
 Where calls repeat, the suspects are counted by an estimate. A shared call beneath a confirmed one
 is taken to be probably right, and is asked about last. After an "unsure", if only such calls are

@@ -132,6 +132,24 @@ pub fn Search.new(
   Search { callees, is_trusted, verdicts, marks, root, has_carried_no }
 }
 
+// Carries the series of shares on from the unsures about suspects that come after the last yes, no
+// or withdrawal. `order` has the calls whose verdicts were carried, in the order they were given.
+pub fn Search.resume_series(edit self, order: [Size]) {
+  require every call in order { call < @marks.size }
+  claim @verdicts == old @verdicts and @marks == old @marks
+  claim if ends_unsure(self, order) { @share.is_after_unsure } else { @share == old @share }
+
+  last = order.find_last_where(call => call != @root and @verdicts[call] != :unsure) else -1
+  unsures = order[last + 1..]
+  if unsures.is_empty() { return }
+
+  in_play = @calls_in_play(@lead())
+  suspects = @count_after_unsure(in_play)
+  for call in unsures {
+    if in_play[call] and @marks[call] == :answered(:unsure) { @share = @share.next(suspects) }
+  }
+}
+
 // The no that the search follows: the first to return, of those that the root reaches without
 // passing through a confirmed call. There is a fault in it, or beneath it.
 fn Search.lead(self) -> Size {
@@ -634,6 +652,17 @@ pub spec fn is_suspect(callees: [List<Size>], marks: [Mark], root: Size, call: I
   0 <= call < marks.size
     and marks[call] != :trusted
     and reaches(callees, marks, lead_of(callees, marks, root), call)
+}
+
+// Whether an unsure about a suspect comes after every other verdict in `order`, but for the root's.
+spec fn ends_unsure(search: Search, order: [Size]) -> Bool {
+  any at in 0..order.size {
+    search.marks.get(order[at]) == :answered(:unsure)
+      and is_suspect(search.callees, search.marks, search.root, order[at])
+      and every later in at..order.size {
+        order[later] == search.root or search.verdicts.get(order[later]) is some(some(:unsure))
+      }
+  }
 }
 
 // Whether `call` is known to be wrong, but is neither the lead nor above it.

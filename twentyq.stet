@@ -114,7 +114,8 @@ pub fn Session.new(take recorded: Recording<V>, trusted: [Text] = []) -> Session
 }
 
 // Starts a search with the answers in a notebook, which can come from any recording. An entry for a
-// call that isn't in this one has no effect, and is kept for a later one.
+// call that isn't in this one has no effect, and is kept for a later one. The series of shares goes
+// on from any unsures at the notebook's end.
 pub fn Session.from_notebook(
   take recorded: Recording<V>,
   take entries: List<Entry<V>>,
@@ -160,12 +161,11 @@ fn start<V: Key + Copy + Owned>(
   is_trusted = tree.runs.map((call, _) => trusted_names.has(call.function))
   callees = tree.runs.map((_, run) => run.callees)
   verdicts = tree.runs.map((call, _) => copy by_call.get(call))
-  Session {
-    search: Search(callees, is_trusted, verdicts, tree.root),
-    tree,
-    history: proof_only(carried),
-    carried,
-  }
+  var resumed = Search(callees, is_trusted, verdicts, tree.root)
+  resumed.resume_series(
+    carried.filter_map(entry => tree.runs.position(entry.call).map(at => Size(at)))
+  )
+  Session { search: resumed, tree, history: proof_only(carried), carried }
 }
 
 // Returns the question to answer now, or the conclusion if there's none left. It changes nothing,

@@ -338,6 +338,40 @@ fn Model.carry(edit self, notes: [Note]) {
       @answers[entry.call] = answer
     }
   }
+
+  @resume_series()
+}
+
+fn Model.resume_series(edit self) {
+  @end_series()
+  suspects = @suspects()
+  for entry in copy @notebook {
+    if entry.call == @nodes[0].call or @nodes.all(node => node.call != entry.call) { continue }
+    if entry.verdict != :unsure {
+      @end_series()
+    } else if suspects.has(entry.call) {
+      @move_along_series()
+    }
+  }
+}
+
+// Starts a session from the same entries, in any order. Only its share can differ.
+fn check_reload(
+  session: Session<Int>,
+  model: Model,
+  asked: Set<Call<Int>>,
+  entries: List<Entry<Int>>,
+) {
+  resumed = model.session_from(entries)
+  expect resumed.suspects() == session.suspects() and resumed.notebook() == entries
+
+  var reloaded = Model { ..model, notebook: entries }
+  reloaded.resume_series()
+  if (reloaded.place, reloaded.is_after_unsure) == (model.place, model.is_after_unsure) {
+    expect resumed.next() == session.next()
+  } else {
+    check_next_step(resumed, reloaded, asked)
+  }
 }
 
 test "a session from any notebook keeps the rules, and can be resumed at any point" (
@@ -353,12 +387,11 @@ test "a session from any notebook keeps the rules, and can be resumed at any poi
   var asked = Set.of(model.notebook.map(entry => entry.call))
   expect session.notebook() == model.notebook
   expect session.suspects() == model.in_return_order(model.suspects())
-  expect session.next() == model.session_from(model.notebook.reversed()).next()
+  check_reload(session, model, asked, model.notebook.reversed())
   check_next_step(session, model, asked)
   for action in actions {
     check_action(edit session, edit model, edit asked, action)
-    resumed = model.session_from(session.notebook())
-    expect resumed.suspects() == session.suspects() and resumed.notebook() == session.notebook()
+    check_reload(session, model, asked, session.notebook())
   }
 }
 
@@ -384,10 +417,7 @@ test "a function that's trusted at any point is like one that was named at the s
     session.trust(round.function.name)
     model.trust(round.function.name)
     check_state(session, model, asked)
-
-    resumed = model.session_from(session.notebook())
-    expect resumed.suspects() == session.suspects()
-    if not model.is_after_unsure { expect resumed.next() == session.next() }
+    check_reload(session, model, asked, session.notebook())
     for action in round.actions { check_action(edit session, edit model, edit asked, action) }
   }
 }
