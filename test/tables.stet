@@ -1,36 +1,115 @@
 // Times hunts in cached tables, where each call reads many of the earlier ones.
-import twentyq { Recording, Session }
+import twentyq { Call, Entry, Recording, Session }
 
 data Miss { shape: Text }
 
-// The results from `fault` up are one too high.
-fn result_of(n: Int, fault: Int) -> Int {
-  if n < fault { n } else { n + 1 }
+// How best(n) gets the earlier results: by itself, by one helper, or by a wrapper around each.
+type Access = direct | helper | wrapper
+
+// best(n) reads the `span` results before it, or all that there are, and should return n. The
+// results from `fault` up are one too high.
+data Shape {
+  size: Size,
+  fault: Size,
+  span: Size,
+  access: Access = :direct,
+  is_backward: Bool = false,
 }
 
-// Rod cutting. best(n) calls best(0) to best(n - 1), and should return n.
+data Table { shape: Shape, recording: Recording<Int>, cache: Set<Int> }
+
 // allow(may-not-terminate): n falls with each call
-fn best(edit recording: Recording<Int>, edit cache: Set<Int>, n: Int, fault: Int) {
-  recording.enter("best", [n])
-  if cache.add(n) {
-    for shorter in 0..n { best(edit recording, edit cache, shorter, fault) }
+fn Table.best(edit self, n: Int) {
+  is_new = @cache.add(n)
+  functions: List<Str> = match @shape.access {
+    :direct => ["best"]
+    :helper => if is_new { ["best", "read_all"] } else { ["best"] }
+    :wrapper => if is_new { ["look_up", "best"] } else { ["look_up"] }
   }
 
-  recording.leave(result_of(n, fault)) catch _ { panic("the call was entered") }
+  for function in functions { @recording.enter(function, [n]) }
+  count = if is_new { min(n, @shape.span) } else { 0 }
+  for at in 0..count {
+    @best(if @shape.is_backward { n - 1 - at } else { n - count + at })
+  }
+
+  for _ in functions {
+    @recording.leave(if n < @shape.fault { n } else { n + 1 }) catch _ { panic("it was entered") }
+  }
+}
+
+fn record(shape: Shape) -> Recording<Int> {
+  var filled = Table { shape, recording: Recording<Int>.new(), cache: Set() }
+  filled.best(shape.size)
+  filled.recording
+}
+
+// Returns how many questions there were. With `is_limited`, the judge is unsure of each odd n.
+fn hunt(take session: Session<Int>, shape: Shape, is_limited: Bool = false) -> Int {
+  var questions = 0
+  conclusion = session.run(call => {
+    questions += 1
+    n = call.arguments[0]
+    if is_limited and n % 2 == 1 { :unsure } else if call.result == n { :yes } else { :no }
+  })
+
+  wrong = match conclusion {
+    :blamed(fault) if not is_limited => fault.call
+    :undecided(doubt) if is_limited => doubt.wrong
+    else => fail Miss { shape: "{shape}" }
+  }
+
+  if wrong.arguments != [shape.fault] { fail Miss { shape: "{shape}" } }
+  questions
 }
 
 fn check_rod_cutting() {
   start = Clock.monotonic()
-  var recording = Recording<Int>.new(), cache = Set<Int>()
-  best(edit recording, edit cache, 4_000, 3_600)
-  var session = Session(recording)
-  conclusion = session.run(call => if call.result == call.arguments[0] { :yes } else { :no })
-
-  shape = "rod cutting"
+  shape = Shape { size: 4_000, fault: 3_600, span: 4_000 }
+  questions = hunt(Session(record(shape)), shape)
   elapsed = Clock.monotonic() - start
-  Console.print("{shape}: {session.notebook().size} questions, {elapsed.ms()} ms")
-  :blamed(fault) = conclusion else fail Miss { shape }
-  if fault.call.arguments != [3_600] or elapsed > 10s { fail Miss { shape } }
+  Console.print("rod cutting: {questions} questions, {elapsed.ms()} ms")
+  if elapsed > 10s { fail Miss { shape: "rod cutting" } }
 }
 
-fn main() { check_rod_cutting() }
+// The notebook has a no for the fault, and a yes for every third call of best beneath it.
+type Answers = complete | limited | from_notebook
+
+fn time_per_question(shape: Shape, answers: Answers) -> Duration {
+  var entries = List<Entry<Int>>()
+  if answers is :from_notebook {
+    for n in 0..shape.fault by 3 {
+      entries.push(Entry {
+        call: Call { function: "best", arguments: [n], result: n },
+        verdict: :yes,
+      })
+    }
+
+    faulty = Call<Int> { function: "best", arguments: [shape.fault], result: shape.fault + 1 }
+    entries.push(Entry { call: faulty, verdict: :no })
+  }
+
+  session = Session.from_notebook(record(shape), entries)
+  start = Clock.monotonic()
+  questions = hunt(session, shape, is_limited: answers is :limited)
+  (Clock.monotonic() - start) / questions
+}
+
+// The yardstick has as many different calls, each of which reads only the two before it.
+fn check_time_per_question(shape: Shape, answers: Answers) {
+  yardstick = time_per_question(Shape { ..shape, span: 2 }, :limited)
+  time = time_per_question(shape, answers)
+  Console.print("{shape}, {answers}: {time} for a question, against {yardstick}")
+  if time > yardstick * 25 { fail Miss { shape: "{shape}, {answers}" } }
+}
+
+fn main() {
+  for access in Access.all {
+    for (span, is_backward) in [(1_500, false), (1_500, true), (700, false)] {
+      shape = Shape { size: 1_500, fault: 1_400, span, access, is_backward }
+      for answers in Answers.all { check_time_per_question(shape, answers) }
+    }
+  }
+
+  check_rod_cutting()
+}
