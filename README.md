@@ -195,9 +195,10 @@ that comes after the last yes, no or withdrawn entry, and passes over entries fo
 and for calls that aren't recorded. So where no call repeats, and all you do is answer what you're
 asked, reloading your notebook with the same trust never changes the next question.
 
-Where calls repeat, the suspects are counted by an estimate. A shared call beneath a confirmed one
-is taken to be probably right, and is asked about last. After an "unsure", if only such calls are
-left to ask about, they count like any other suspects, and the series of shares applies to them.
+Where calls repeat, the suspects are counted by an estimate. A recursion is still halved when a
+trusted function uses each of its results. A shared call beneath a confirmed one is taken to be
+probably right, and is asked about last. After an "unsure", if only such calls are left to ask
+about, they count like any other suspects, and the series of shares applies to them.
 
 "Unsure" clears nothing, and the search ends undecided only when nothing is left to ask. So if you
 can't judge the calls around the fault, you may still be asked about every call that you can't
@@ -212,9 +213,16 @@ judge.
 | One call with 100,000 direct calls | up to 100,000 | 1 minute |
 | The same, from a notebook that confirms all but one | 1 | 0.1 s |
 | One call with a million direct calls, once you trust all but one | 1 | 0.03 s |
+| Rod cutting, with 4,001 different calls and 8 million cache hits | up to 4,000 | 1 s |
 
 A yes says nothing about a call's siblings, so a long row of direct calls can't be halved. Choosing
-a question takes time in proportion to the number of different calls.
+a question takes time in proportion to the number of different calls, with one exception.
+
+The exception is a cached table in which many cells each read many others. It keeps to that time if
+nearly all that a cell reads is also read by one or two of the last cells that it reads, directly or
+through a wrapper, as in rod cutting, a sliding window or a matrix chain. In other tables, a question
+can take time for every cache hit. The worst are those in layers, such as Viterbi's, where each cell
+reads the whole layer before it: four layers of 1,000 take 10 s for 1,600 questions.
 
 Shared calls take more questions if a right call can hide a wrong one, as when it takes a minimum.
 The tests' cached 30 by 30 edit distance takes about 20, and up to 40. A fault that's only off by

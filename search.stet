@@ -2,6 +2,8 @@
 // call, so they don't depend on the order of the answers. Only the share that a question aims at
 // does.
 
+import ./shortcuts { Shortcuts }
+
 part proofs/search
 
 pub type Answer = yes | no | unsure
@@ -85,6 +87,7 @@ pub type Search {
   // Whether a call was ever trusted after it got a no. Only proofs keep this.
   pub readonly has_trusted_a_no: ProofOnly<Bool> = proof_only(false),
   share: Share = half,
+  shortcuts: Shortcuts,
 }
   claim @marks.size == @callees.size and @root < @marks.size and @marks[@root] == :answered(:no)
   claim is_ordered(@callees)
@@ -129,7 +132,15 @@ pub fn Search.new(
   marks =
     List.filled_by(callees.size, call => mark_of(call == root, is_trusted[call], verdicts[call]))
   has_carried_no = verdicts.has(some(:no))
-  Search { callees, is_trusted, verdicts, marks, root, has_carried_no }
+  Search {
+    shortcuts: Shortcuts(callees),
+    callees,
+    is_trusted,
+    verdicts,
+    marks,
+    root,
+    has_carried_no,
+  }
 }
 
 // Carries the series of shares on from the unsures about suspects that come after the last yes, no
@@ -169,6 +180,14 @@ fn Search.lead(self) -> Size {
   @root
 }
 
+// Leaves out some of the direct calls that are also made by a call that `caller` reaches. That one
+// is at least as deep and returned first, so they wouldn't be counted under `caller` anyway.
+fn Search.callees_to_follow(self, caller: Size) -> [Size] {
+  require caller < @marks.size
+
+  @shortcuts.around_confirmed(@callees, @marks, caller)
+}
+
 // Says of each call whether `lead` reaches it without passing through a confirmed call. The
 // search passes through trusted calls, since those may call back into code that isn't trusted.
 fn Search.calls_in_play(self, lead: Size) -> List<Bool> {
@@ -179,20 +198,8 @@ fn Search.calls_in_play(self, lead: Size) -> List<Bool> {
   var in_play = List.filled(@marks.size, false)
   in_play[lead] = true
   for caller in reverse 0..lead + 1 {
-    invariant every call in 0..@marks.size {
-      in_play[call] == is_found(@callees, @marks, lead, caller, call)
-    }
-
     if not in_play[caller] { continue }
-    spec before = in_play
-    for at, callee in @callees[caller] {
-      invariant every call in 0..@marks.size {
-        in_play[call]
-          == (before[call]
-            or (@marks[call] != :answered(:yes)
-              and @callees[caller][..at].any(done => done == call)))
-      }
-
+    for callee in @callees_to_follow(caller) {
       if @marks[callee] != :answered(:yes) { in_play[callee] = true }
     }
   }
@@ -274,7 +281,7 @@ fn Search.probably_right(self, first: Size, lead: Size) -> List<Bool> {
   if not @is_guessing() { return is_beneath }
   for caller in reverse first..lead {
     if is_beneath[caller] or @marks[caller] is :answered(:yes) {
-      for callee in @callees[caller] { is_beneath[callee] = true }
+      for callee in @shortcuts.through_confirmed(@callees, caller) { is_beneath[callee] = true }
     }
   }
 
@@ -311,18 +318,18 @@ fn Search.depth_added(self, call: Size) -> Int {
   if @marks[call] is :unasked { 1 } else { 0 }
 }
 
-// Gives the most unasked calls on any way from the lead down to each call that's in play.
-fn Search.depths(self, first: Size, lead: Size, in_play: [Bool]) -> List<Int> {
-  require lead < @marks.size, in_play.size == @marks.size
+// Gives the most unasked calls on any way from the lead down to each call that's counted.
+fn Search.depths(self, first: Size, lead: Size, in_play: [Bool], is_left_out: [Bool]) -> List<Int> {
+  require lead < @marks.size, in_play.size == @marks.size, is_left_out.size == @marks.size
   claim result.size == @marks.size and every depth in result { depth <= @marks.size }
 
   var depths = List.filled(in_play.size, 0)
   for caller in reverse first..lead + 1 {
     invariant every call in 0..depths.size { depths[call] <= @marks.size - call }
 
-    if not in_play[caller] { continue }
+    if not in_play[caller] or is_left_out[caller] { continue }
     below = depths[caller] + @depth_added(caller)
-    for callee in @callees[caller] { depths[callee] = max(depths[callee], below) }
+    for callee in @callees_to_follow(caller) { depths[callee] = max(depths[callee], below) }
   }
 
   depths
@@ -331,19 +338,13 @@ fn Search.depths(self, first: Size, lead: Size, in_play: [Bool]) -> List<Int> {
 // Counts the suspects at or beneath each call. One that has several callers is counted under the
 // deepest, so that a recursion stays in one piece whatever else uses its results. A tie goes to the
 // first to return.
-fn Search.weights(
-  self,
-  first: Size,
-  lead: Size,
-  in_play: [Bool],
-  is_after_unsure: Bool,
-) -> List<Int> {
+fn Search.weights(self, first: Size, lead: Size, in_play: [Bool]) -> List<Int> {
   require lead < @marks.size, in_play.size == @marks.size
   claim result.size == @marks.size and every weight in result { 0 <= weight <= @marks.size }
 
-  depths = @depths(first, lead, in_play)
+  var is_counted = @left_out(first, lead, in_play, @share.is_after_unsure)
+  depths = @depths(first, lead, in_play, is_left_out: is_counted)
   var weights = List.filled(in_play.size, 0)
-  var is_counted = @left_out(first, lead, in_play, is_after_unsure)
 
   // No sum can overflow, since each weight passes to at most one caller.
   spec var uncounted = weights
@@ -353,7 +354,7 @@ fn Search.weights(
     if not in_play[caller] or is_counted[caller] { continue }
     below = depths[caller] + @depth_added(caller)
     var weight = if @marks[caller] == :trusted { 0 } else { 1 }
-    for callee in @callees[caller] {
+    for callee in @callees_to_follow(caller) {
       invariant are_uncounted(uncounted, weights, is_counted)
       invariant 0 <= weight and uncounted.sum() + weight <= caller + 1
 
@@ -374,8 +375,12 @@ fn Search.weights(
 fn Search.count_after_unsure(self, in_play: [Bool]) -> Size {
   require in_play.size == @marks.size
 
-  lead = @lead()
-  @weights(0, lead, in_play, is_after_unsure: true)[lead]
+  var count = 0
+  for call, is_left_out in @left_out(0, @lead(), in_play, is_after_unsure: true) {
+    if in_play[call] and not is_left_out and @marks[call] is not :trusted { count += 1 }
+  }
+
+  count
 }
 
 // Returns the unasked suspect whose weight is nearest to the share. A tie goes to the call that
@@ -392,7 +397,7 @@ fn Search.best_question(self, lead: Size, in_play: [Bool]) -> Size? {
   }
 
   claim if result is some(call) and in_play.find(true) is some(from) {
-    counts = @weights(from, lead, in_play, @share.is_after_unsure)
+    counts = @weights(from, lead, in_play)
     every other in 0..@marks.size {
       if in_play[other] and @marks[other] == :unasked {
         is_asked_first(@share, counts, counts[lead], call, other)
@@ -401,7 +406,7 @@ fn Search.best_question(self, lead: Size, in_play: [Bool]) -> Size? {
   }
 
   first = try in_play.find(true)
-  weights = @weights(first, lead, in_play, @share.is_after_unsure)
+  weights = @weights(first, lead, in_play)
   aim = @share.in_quarters(weights[lead])
   farthest = Int.max_value()
   var best: Size? = none, nearest = farthest
@@ -510,6 +515,7 @@ pub fn Search.answer(edit self, call: Size, answer: Answer) fails Refusal {
   proof answer_narrows(@callees, old @marks, @marks, @root, call)
   proof only_yes_and_no_matter(@callees, old @marks, @marks, @root)
   proof only_yes_and_no_matter(@callees, old @marks, @marks.with_item_at(call, :unasked), @root)
+  @shortcuts.reopen(@callees, @marks, in_play)
   @share = if answer == :unsure { @share.next(@count_after_unsure(in_play)) } else { half }
 }
 

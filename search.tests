@@ -1,3 +1,5 @@
+import random
+
 // The last call is the root.
 fn search_of(
   callees: List<List<Size>>,
@@ -360,4 +362,47 @@ test "right calls that hide the fault can't turn the search into a walk down 4,0
 
   expect search.next() == :blame(0)
   expect questions <= 4 * 13 + 2 * 12
+}
+
+// Each cell of a table reads most of the `span` cells before it, itself or through a helper.
+fn cached_table(edit rng: random.Rng) -> List<List<Size>> {
+  var callees = List<List<Size>>(), cells = List<Size>()
+  span = 40 + rng.below(40)
+  for _ in 0..80 {
+    var own = cells.last_items(span).filter(_ => rng.below(20) > 0)
+    rng.shuffle(edit own)
+    callees.push(own)
+    if rng.below(3) == 0 { callees.push([callees.size - 1]) }
+    cells.push(callees.size - 1)
+  }
+
+  callees
+}
+
+test "shortcuts change no suspect and no question, whatever is answered, withdrawn or trusted" (
+  seed: Int,
+) {
+  var rng = random.new(seed)
+  callees = cached_table(edit rng)
+  carried = List.filled_by(rng.below(8), _ => (rng.below(callees.size), Verdict.all[rng.below(4)]))
+  start = search_of(callees, carried: carried)
+  var searches = [start, Search { ..start, shortcuts: Shortcuts([]) }]
+  for _ in 0..100 {
+    [quick, plain] = searches
+    expect quick.suspects() == plain.suspects() and quick.next() == plain.next()
+
+    // The last suspects to return are the relays, and a no for one leaves most of the table in
+    // play.
+    suspect = rng.choice(plain.suspects().last_items(12)) else panic("the lead is a suspect")
+    answer = [Answer.yes, :yes, :yes, :unsure, :unsure, :no][rng.below(6)]
+    other = rng.below(callees.size)
+    is_trusting = rng.below(5) == 0
+    for edit search in searches {
+      search.answer(suspect, answer) catch :already_answered {}
+      search.withdraw(other) catch :not_answered {}
+      if is_trusting {
+        search.trust(List.filled_by(callees.size, call => call == other))
+      }
+    }
+  }
 }

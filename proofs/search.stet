@@ -1,15 +1,5 @@
 part of search
 
-// What a sweep down from `lead` has found, once it has visited the callers from `done` up.
-spec fn is_found(callees: [List<Size>], marks: [Mark], lead: Int, done: Int, call: Int) -> Bool {
-  call == lead
-    or (0 <= call < marks.size and marks[call] != :answered(:yes) and any caller in done..lead + 1 {
-      0 <= caller < callees.size
-        and callees[caller].any(callee => callee == call)
-        and reaches(callees, marks, lead, caller)
-    })
-}
-
 proof fn reaches_onward(callees: [List<Size>], marks: [Mark], from: Int, via: Int, to: Int) {
   require reaches(callees, marks, from, via), reaches(callees, marks, via, to)
   decreases via - to
