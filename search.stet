@@ -2,7 +2,7 @@
 // call, so they don't depend on the order of the answers. Only the share that a question aims at
 // does.
 
-import ./shortcuts { Shortcuts }
+import ./shortcuts { Shortcuts, makes }
 
 part proofs/search
 
@@ -91,6 +91,7 @@ pub type Search {
 }
   claim @marks.size == @callees.size and @root < @marks.size and @marks[@root] == :answered(:no)
   claim is_ordered(@callees)
+  claim @shortcuts.are_for(@callees)
   claim @has_carried_no or is_one_trail(@callees, @marks)
   claim @is_trusted.size == @marks.size and @verdicts.size == @marks.size
   claim every call in 0..@marks.size {
@@ -198,9 +199,28 @@ fn Search.calls_in_play(self, lead: Size) -> List<Bool> {
   var in_play = List.filled(@marks.size, false)
   in_play[lead] = true
   for caller in reverse 0..lead + 1 {
+    invariant every call in 0..@marks.size {
+      reaches(@callees, @marks, lead, call)
+        == (in_play[call] or is_yet_to_be_found(@callees, @marks, lead, caller, call))
+    }
+
     if not in_play[caller] { continue }
-    for callee in @callees_to_follow(caller) {
+    spec before = in_play
+    followed = @callees_to_follow(caller)
+    for at, callee in followed {
+      invariant every call in 0..@marks.size {
+        in_play[call]
+          == (before[call]
+            or (@marks[call] != :answered(:yes) and followed[..at].any(done => done == call)))
+      }
+
       if @marks[callee] != :answered(:yes) { in_play[callee] = true }
+    }
+
+    prove every relay in 0..caller {
+      if reaches(@callees, @marks, caller, relay) { reaches(@callees, @marks, lead, relay) }
+    } by {
+      reaches_onward(@callees, @marks, lead, caller, relay)
     }
   }
 

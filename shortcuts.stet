@@ -2,7 +2,9 @@
 // sweep down the calls will meet those results there, so it can skip them here. Shortcuts change
 // how long a sweep takes, and never what it finds.
 
-import ./search { Mark }
+import ./search { Mark, is_ordered, reaches }
+
+part proofs/shortcuts
 
 // A call with no more direct calls than this is quicker to sweep than to look up.
 const few_callees = 32
@@ -17,6 +19,8 @@ const reads_per_callee = 4
 data Shortcut { kept: List<Size>, relays: List<Size> }
 
 fn Shortcut.is_open(self, marks: [Mark]) -> Bool {
+  proved require every relay in @relays { relay < marks.size }
+
   @relays.all(relay => marks[relay] is not :answered(:yes))
 }
 
@@ -24,6 +28,9 @@ fn Shortcut.is_open(self, marks: [Mark]) -> Bool {
 pub type Shortcuts { usual: Map<Size, Shortcut>, detours: Map<Size, Shortcut> }
 
 pub fn Shortcuts.new(callees: [List<Size>]) -> Shortcuts {
+  proved require is_ordered(callees)
+  claim result.are_for(callees)
+
   var usual = Map<Size, Shortcut>(), is_relayed = List.filled(callees.size, false)
   for caller, own in callees {
     if own.size <= few_callees { continue }
@@ -35,6 +42,9 @@ pub fn Shortcuts.new(callees: [List<Size>]) -> Shortcuts {
 
 // The direct calls to follow in a sweep that passes through confirmed calls.
 pub fn Shortcuts.through_confirmed(self, callees: [List<Size>], caller: Size) -> [Size] {
+  proved require @are_for(callees), caller < callees.size
+  claim every call in result { makes(callees, caller, call) }
+
   if callees[caller].size > few_callees and @usual.get(caller) is some(usual) { return usual.kept }
   callees[caller]
 }
@@ -46,20 +56,46 @@ pub fn Shortcuts.around_confirmed(
   marks: [Mark],
   caller: Size,
 ) -> [Size] {
-  if callees[caller].size > few_callees and @usual.get(caller) is some(usual) {
-    if usual.is_open(marks) { return usual.kept }
-    if @detours.get(caller) is some(detour) and detour.is_open(marks) { return detour.kept }
+  proved require @are_for(callees), is_ordered(callees)
+  proved require caller < callees.size, marks.size == callees.size
+  claim every call in result { makes(callees, caller, call) }
+  claim every callee in callees[caller] {
+    result.any(call => call == callee) or any relay in 0..caller {
+      reaches(callees, marks, caller, relay) and makes(callees, relay, callee)
+    }
   }
 
-  callees[caller]
+  shortcut = @open(callees, marks, caller) else return callees[caller]
+  prove every relay in shortcut.relays { reaches(callees, marks, caller, relay) } by {
+    relay_is_reached(callees, marks, caller, shortcut, relay)
+  }
+
+  shortcut.kept
+}
+
+fn Shortcuts.open(self, callees: [List<Size>], marks: [Mark], caller: Size) -> read Shortcut? {
+  proved require @are_for(callees), caller < callees.size, marks.size == callees.size
+  claim if result is some(shortcut) {
+    shortcut.is_for(callees, caller)
+      and every relay in shortcut.relays { marks[relay] != :answered(:yes) }
+  }
+
+  if callees[caller].size <= few_callees { return none }
+  usual = try @usual.get(caller)
+  if usual.is_open(marks) { return usual }
+  detour = try @detours.get(caller)
+  if detour.is_open(marks) { detour } else { none }
 }
 
 // Finds a detour for each call in play whose shortcuts are closed.
 pub fn Shortcuts.reopen(edit self, callees: [List<Size>], marks: [Mark], in_play: [Bool]) {
+  proved require @are_for(callees), is_ordered(callees)
+  proved require marks.size == callees.size, in_play.size == callees.size
+  claim @are_for(callees)
+
   var is_relayed = List.filled(callees.size, false)
-  for caller, usual in @usual {
-    if not in_play[caller] or usual.is_open(marks) { continue }
-    if @detours.get(caller) is some(detour) and detour.is_open(marks) { continue }
+  for caller, _ in @usual {
+    if not in_play[caller] or @open(callees, marks, caller) is not none { continue }
 
     // One that skips nothing can't be closed, so a search that fails isn't repeated.
     found = find(callees, caller, edit is_relayed, call => marks[call] is not :answered(:yes))
@@ -75,16 +111,25 @@ fn find(
   edit is_relayed: [Bool],
   can_relay: fn(Size) -> Bool,
 ) -> Shortcut? {
+  proved require is_ordered(callees), caller < callees.size, is_relayed.size == callees.size
+  claim if result is some(found) { found.is_for(callees, caller) }
+
   own = callees[caller]
   for callee in own { is_relayed[callee] = false }
 
   // The last to return are the likeliest to have made the others.
   var relays = List<Size>(), nearby = List<Size>(), reads_left = reads_per_callee * own.size
   for callee in reverse own.sorted() {
+    invariant are_relays(callees, caller, relays) and are_relayed(callees, own, relays, is_relayed)
+
     if is_relayed[callee] { continue }
     nearby.clear()
     nearby.push(callee)
     for at in 0..calls_looked_at {
+      invariant are_relays(callees, caller, relays)
+        and are_relayed(callees, own, relays, is_relayed)
+      invariant every call in nearby { is_next(callees, caller, relays, call) }
+
       call = nearby.get(at) else break
       made = callees[call]
       if not can_relay(call) or made.is_empty() or made.size > reads_left { continue }
@@ -99,4 +144,34 @@ fn find(
 
   kept = own.filter(callee => not is_relayed[callee])
   if 2 * (kept.size + relays.size) <= own.size { Shortcut { kept, relays } } else { none }
+}
+
+// The claims above are written in these terms, which are never compiled.
+
+pub spec fn makes(callees: [List<Size>], caller: Int, call: Int) -> Bool {
+  0 <= caller < callees.size and callees[caller].any(callee => callee == call)
+}
+
+// Whether `call` returned before `caller`, and was made by it or by one of `relays`.
+spec fn is_next(callees: [List<Size>], caller: Int, relays: [Size], call: Int) -> Bool {
+  call < caller
+    and (makes(callees, caller, call) or any relay in relays { makes(callees, relay, call) })
+}
+
+spec fn are_relays(callees: [List<Size>], caller: Int, relays: [Size]) -> Bool {
+  every relay in relays { is_next(callees, caller, relays, relay) }
+}
+
+spec fn Shortcut.is_for(self, callees: [List<Size>], caller: Int) -> Bool {
+  0 <= caller < callees.size
+    and are_relays(callees, caller, @relays)
+    and (every call in @kept { makes(callees, caller, call) })
+    and every callee in callees[caller] {
+      @kept.any(call => call == callee) or any relay in @relays { makes(callees, relay, callee) }
+    }
+}
+
+pub spec fn Shortcuts.are_for(self, callees: [List<Size>]) -> Bool {
+  (every caller, usual in @usual { usual.is_for(callees, caller) })
+    and every caller, detour in @detours { detour.is_for(callees, caller) }
 }

@@ -1,5 +1,18 @@
 part of search
 
+// What a sweep down from `lead` can still find, once it has visited the callers from `done` up.
+spec fn is_yet_to_be_found(
+  callees: [List<Size>],
+  marks: [Mark],
+  lead: Int,
+  done: Int,
+  call: Int,
+) -> Bool {
+  0 <= call < marks.size and marks[call] != :answered(:yes) and any caller in 0..done {
+    makes(callees, caller, call) and reaches(callees, marks, lead, caller)
+  }
+}
+
 proof fn reaches_onward(callees: [List<Size>], marks: [Mark], from: Int, via: Int, to: Int) {
   require reaches(callees, marks, from, via), reaches(callees, marks, via, to)
   decreases via - to
