@@ -162,11 +162,60 @@ fn check_trust() {
   if fault.call.function != "total" or elapsed > 1s { fail Miss { shape } }
 }
 
+// The notebook is unsure of all but the innermost 100 calls of a chain of 200,000.
+fn check_carried_unsures() {
+  recording = chain(200_000, 59)
+  var entries = List<Entry<Int>>()
+  for n in 100..200_000 {
+    call = Call<Int> { function: "count", arguments: [n], result: n + 1 }
+    entries.push(Entry { call, verdict: :unsure })
+  }
+
+  shape = "chain, from a notebook of unsures"
+  start = Clock.monotonic()
+  var session = Session.from_notebook(recording, entries)
+  elapsed = Clock.monotonic() - start
+  Console.print("{shape}: started in {elapsed.ms()} ms")
+  conclusion = session.run(call => if call.result == call.arguments[0] { :yes } else { :no })
+  :blamed(fault) = conclusion else fail Miss { shape }
+  if fault.call.arguments != [59] or elapsed > 2s { fail Miss { shape } }
+}
+
+// A trusted series(n) calls series(n - 1), and then a chain of n that has no cache.
+fn check_trusted_series() {
+  var recording = Recording<Int>.new(), sum = 0
+  for n in reverse 1..5_001 { recording.enter("series", [n]) }
+  for n in 1..=5_000 {
+    var value = 0
+    for k in reverse 1..n + 1 { recording.enter("total", [k]) }
+    for k in 1..=n {
+      value += if k == 4_500 { k + 1 } else { k }
+      recording.leave(value)
+    }
+
+    sum += value
+    recording.leave(sum)
+  }
+
+  shape = "trusted series"
+  var session = Session(recording, trusted: ["series"])
+  conclusion = session.run(call => {
+    if call.result == true_total([1, call.arguments[0] + 1]) { :yes } else { :no }
+  })
+
+  questions = session.notebook().size
+  Console.print("{shape}: {questions} questions")
+  :blamed(fault) = conclusion else fail Miss { shape }
+  if fault.call.arguments != [4_500] or questions > 20 { fail Miss { shape } }
+}
+
 fn main() {
   check("chain", chain(1_000_000, 314_159), [314_159], 20, arguments => arguments[0])
   check_unsure()
   check_notebook()
+  check_carried_unsures()
   check_trust()
+  check_trusted_series()
 
   var balanced = Recording<Int>.new()
   _ = total(edit balanced, 0, 500_000, false, 314_159)
