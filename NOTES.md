@@ -29,8 +29,9 @@
     blamed with no question.
 11. A function that I trust during a session is from then on trusted like one that I named at the
     start. That's never refused, can't be taken back, and leaves the notebook as it is.
-12. Where no call repeats and I only answer what I'm asked, reloading my notebook with the same trust
-    never changes the next question. A notebook's order affects only the share that I start with.
+12. Where no call repeats and I only answer what I'm asked, reloading my notebook with the same
+    trust never changes the next question. A notebook's order affects only the share that I start
+    with.
 
 ## Other rules
 - The outermost call is wrong by assumption. That can't be withdrawn, and like any other no, it
@@ -43,7 +44,7 @@
   suspects that the next question will use. If the estimate changes during a series, the series goes
   on from where it was. For carried unsures, it's decided by the count for the first question.
 - A shared call counts toward the share of its deepest caller, or of the first of those to return.
-  Only calls that can still be asked about add to a depth, so trusted, unsure and withdrawn ones don't.
+  Only calls that can still be asked about add to a depth: not trusted, unsure or withdrawn ones.
 - A shared call beneath a confirmed one stays a suspect, but is taken to be probably right. It
   doesn't count toward a share, and such calls are asked about last, the latest to return first.
   That ends once the search follows a no that returned before the confirmed one. After two noes for
@@ -57,8 +58,8 @@
 - A trusted name that's nowhere in the recording is ignored.
 - An entry that both lists the outermost call a second time and says yes to it is refused as a
   second listing.
-- An unsure for a trusted call can be withdrawn, whether it was carried or came before the trust. The
-  call stays trusted.
+- An unsure for a trusted call can be withdrawn, whether it was carried or came before the trust.
+  The call stays trusted.
 - Trusting a recorded function for the first time puts the share back to a half even if no suspect
   goes, as when its calls are all cleared, or its only call is the outermost.
 

@@ -52,9 +52,9 @@ A recording can't show what you left out of it, so follow these two rules, or an
 can be blamed with no warning:
 
 - **Empty your caches before you record.** A hit on a result that was cached earlier has none of the
-  work beneath it, so if that result is wrong, the hit is blamed. Say that a cached `total` is faulty
-  at 60. If you work out `total(80)` and then record `total(100)`, the blame goes to `total(80)`.
-  A cache that fills during the recording does no harm.
+  work beneath it, so if that result is wrong, the hit is blamed. Say that a cached `total` is
+  faulty at 60. If you work out `total(80)` and then record `total(100)`, the blame goes to
+  `total(80)`. A cache that fills during the recording does no harm.
 - **Record all that a result depends on among the arguments,** even a visited set, or the name of a
   function that was passed. Calls with the same function, arguments and result are taken to be one
   call, and only the first to return is searched. Say that in a graph walk, `reaches("a")` meets
@@ -218,11 +218,12 @@ judge.
 A yes says nothing about a call's siblings, so a long row of direct calls can't be halved. Choosing
 a question takes time in proportion to the number of different calls, with one exception.
 
-The exception is a cached table in which many cells each read many others. It keeps to that time if
-nearly all that a cell reads is also read by one or two of the last cells that it reads, directly or
-through a wrapper, as in rod cutting, a sliding window or a matrix chain. In other tables, a question
-can take time for every cache hit. The worst are those in layers, such as Viterbi's, where each cell
-reads the whole layer before it: four layers of 1,000 take 10 s for 1,600 questions.
+The exception is where many calls each make many repeated calls, as in a cached table. A table keeps
+to that time if nearly all that a cell reads is also read by one or two of the last cells that it
+reads, directly or through a wrapper, as in rod cutting, a sliding window or a matrix chain. In
+other tables, a question can take time for every cache hit. The worst are those in layers, such as
+Viterbi's, where each cell reads the whole layer before it: four layers of 1,000 take 10 s for 1,600
+questions.
 
 Shared calls take more questions if a right call can hide a wrong one, as when it takes a minimum.
 The tests' cached 30 by 30 edit distance takes about 20, and up to 40. A fault that's only off by
@@ -272,8 +273,8 @@ call that repeats stands for the first of its runs to return, so its direct call
 - Each question is the nearest to its share, but only one step of that is proved. Given a share and
   each call's count of suspects, that step picks the nearest, or the first to return of those that
   tie. A call whose count is zero comes last.
-- The share goes back to its starting value after each accepted yes, no or withdrawal, and after you
-  trust a recorded function that wasn't trusted yet.
+- The share goes back to the first of the series after each accepted yes, no or withdrawal, and
+  after you trust a recorded function that wasn't trusted yet.
 
 ### Trusting a function during a hunt
 - From then on, neither `next` nor `run` asks about a call of it, whatever you do later.
@@ -308,22 +309,26 @@ call that repeats stands for the first of its runs to return, so its direct call
   about calls that return or fail.
 
 ## What's only tested
-- The rest of choosing a question: the counts of suspects, that the share starts at a half, the
-  shares after an "unsure", and that you're asked about the call that was picked. On generated
-  trees, with any notebook, answers, refusals, withdrawals, later trust and failing judges, each
-  question is the one that a slow model asks.
+- The rest of choosing a question: the counts of suspects, that the series starts at a half, the
+  shares after an "unsure" or from a notebook, and that you're asked about the call that was picked.
+  On generated trees, with any notebook, answers, refusals, withdrawals, later trust and failing
+  judges, each question is the one that a slow model asks.
 - That questions halve the search. Where no call repeats and the last answer wasn't "unsure", tests
   on generated trees find no question that would split the suspects more evenly.
 - Where calls repeat, the split is an estimate, and tests limit the number of questions. They put
   the fault in every call of a Fibonacci ladder, a change-making table, a 30 by 30 grid and an edit
   distance, and in 408 calls of a 100 by 100 grid. They also draw loops that read a table's cells,
-  and earlier answers about other calls. A judge whose every yes hides the fault gets at most 76
-  questions on a ladder of 4,096 calls. The times above, and the counts for the 200 by 200 table,
-  were only measured.
+  trusted calls that share a recursion, and earlier answers about other calls. A judge whose every
+  yes hides the fault gets at most 76 questions on a ladder of 4,096 calls. The times above, and the
+  counts for the 200 by 200 table, were only measured.
+- That after an "unsure", calls that are probably right count like any others once only they're
+  left.
 - That suspects, grounds, direct calls and unsettled calls are listed in order, and that the last
   two have no repeats. Generated trees are compared with a slow model.
-- Which entries outweigh trust, since the code and its claims share one table for that, and that a
-  notebook's order doesn't change the questions.
+- Which entries outweigh trust, since the code and its claims share one table for that.
+- That a notebook's order changes only the first share, and that reloading keeps the next question.
+- That recording and searching rod cutting takes under 10 seconds, and that a question in tables
+  like it takes at most 25 times as long as in one with few cache hits. It measures at 1 to 5 times.
 - That trusting a function and finishing the hunt takes under a second on a million direct calls.
 - That a notebook reads back from JSON, and that this page's two programs run as shown.
 - Which reason is given for a recording that isn't one tree, which reason and entry for a notebook
