@@ -74,6 +74,11 @@ can be blamed with no warning:
 | `notebook()` | Lists each call that was answered for, with the last thing that you said about it. |
 | `grounds(fault)` | Lists the answers that the blame rests on. It's none if that fault is no longer blamed. |
 
+A session looks for one fault, so `answer` refuses a call that's trusted or cleared. A trusted name
+that's nowhere in the recording is ignored. Trusting a function doesn't cover the calls that it
+makes, so a faulty function that's passed to a trusted `map` is still found. To trust a whole
+library, name its helpers too.
+
 A conclusion is `:blamed(fault)`, with the call, its position and its direct calls. Or it's
 `:undecided(doubt)`, with the unsure and withdrawn calls that you'd have to settle to go on.
 
@@ -193,7 +198,9 @@ trusted yet. A refusal changes nothing, and nor does a judge who fails.
 A session carries the series on from the end of its notebook. It counts each unsure about a suspect
 that comes after the last yes, no or withdrawn entry, and passes over entries for the outermost call
 and for calls that aren't recorded. So where no call repeats, and all you do is answer what you're
-asked, reloading your notebook with the same trust never changes the next question.
+asked, reloading your notebook with the same trust never changes the next question. Trusting a
+function is more than that: it puts the share back to a half and isn't in the notebook, so a reload
+after it can change the next question.
 
 Where calls repeat, the suspects are counted by an estimate. A recursion is still halved when a
 trusted function uses each of its results. A shared call beneath a confirmed one is taken to be
