@@ -1,6 +1,7 @@
 // Counts the questions on cached recursions, whose calls share their callees, with the fault in
 // each call in turn.
 import twentyq { Call, Recording, Session }
+import ./hunts { questions_to_blame, yes_if }
 
 type Cell = (Int, Int)
 
@@ -93,16 +94,16 @@ fn questions(shape: Shape) -> Tally {
   for fault, _ in right {
     computation = compute(shape, fault)
     if computation.cache[shape.start] == right[shape.start] { continue }
-    var session = Session(computation.recording), count = 0
-    conclusion = session.run(call => {
-      count += 1
-      if call.result == right[cell_of(call)] { :yes } else { :no }
-    })
+    session = Session(computation.recording)
+    faulty = Call<Int> {
+      function: "solve",
+      arguments: [fault.0, fault.1],
+      result: computation.cache[fault],
+    }
 
-    expect conclusion is :blamed(found)
-      and found.call.function == "solve"
-      and cell_of(found.call) == fault
-    counts.push(count)
+    counts.push(
+      questions_to_blame(session, faulty, call => yes_if(call.result == right[cell_of(call)]))
+    )
   }
 
   counts.sort()

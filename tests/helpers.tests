@@ -1,14 +1,11 @@
 // The small tree, and short ways to write calls and entries.
 import twentyq { Call, Entry, Recording, Session }
+import ./hunts { named }
 
 pub fn yes(call: Call<Int>) -> Entry<Int> { Entry { call, verdict: :yes } }
 pub fn no(call: Call<Int>) -> Entry<Int> { Entry { call, verdict: :no } }
 pub fn unsure(call: Call<Int>) -> Entry<Int> { Entry { call, verdict: :unsure } }
 pub fn withdrawn(call: Call<Int>) -> Entry<Int> { Entry { call, verdict: :withdrawn } }
-
-pub fn named(function: Str, result: Int = 0) -> Call<Int> {
-  Call { function, arguments: [], result }
-}
 
 pub const top = named("top")
 pub const a = named("a")

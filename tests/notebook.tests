@@ -1,37 +1,26 @@
 // Keeping answers in a notebook, and carrying them to another session.
 import json { Json }
 import twentyq { Call, CannotStart, Entry, Recording, Session }
-import ./helpers {
-  a, a1, a2, b, b1, b2, expect_blame, named, no, small_tree, top, unsure, withdrawn, yes,
-}
+import ./helpers { a, a1, a2, b, b1, b2, expect_blame, no, small_tree, top, unsure, withdrawn, yes }
+import ./hunts { chain, hunt, named, step, yes_if }
 
-fn step(n: Int) -> Call<Int> { Call { function: "step", arguments: [n], result: 0 } }
-
-// Each step(n) calls step(n - 1), from step(16) down to step(1).
-fn chain() -> Recording<Int> {
-  var recording = Recording<Int>.new()
-  for n in reverse 1..17 { recording.enter("step", [n]) }
-  for _ in 0..16 { recording.leave(0) }
-  recording
-}
-
-expect "{withdrawn(step(3))}" == "step(3) = 0: withdrawn"
+expect "{withdrawn(step(3))}" == "step(3) = 4: withdrawn"
 
 test "a notebook has the last thing that was said about each call" {
-  var session = Session(chain())
+  var session = Session(chain(16))
   session.answer(step(8), :yes)
   session.answer(step(12), :no)
   session.answer(step(10), :unsure)
   session.withdraw(step(12))
   expect session.notebook() == [yes(step(8)), unsure(step(10)), withdrawn(step(12))]
 
-  resumed = Session.from_notebook(chain(), session.notebook())
+  resumed = Session.from_notebook(chain(16), session.notebook())
   expect resumed.suspects() == List.filled_by(8, at => step(9 + at))
   expect resumed.next() == :ask(step(11))
 }
 
 fn first_question(take entries: List<Entry<Int>>) -> Int {
-  :ask(call) = Session.from_notebook(chain(), entries).next() else panic("nothing is asked")
+  :ask(call) = Session.from_notebook(chain(16), entries).next() else panic("nothing is asked")
   call.arguments[0]
 }
 
@@ -46,7 +35,7 @@ test first_question {
 }
 
 test "an answer that's given again goes last" {
-  var session = Session(chain())
+  var session = Session(chain(16))
   session.answer(step(3), :unsure)
   session.answer(step(9), :no)
   session.answer(step(3), :unsure)
@@ -54,7 +43,7 @@ test "an answer that's given again goes last" {
 }
 
 test "neither a refusal nor the outermost call makes an entry" {
-  var session = Session(chain())
+  var session = Session(chain(16))
   expect session.answer(step(16), :no) fails :already_answered
   expect session.answer(step(17), :no) fails :not_recorded
   expect session.withdraw(step(3)) fails :not_answered
@@ -183,14 +172,9 @@ test "three faults are found in three recordings, and no question is repeated" {
   rows = [100, 200, 280]
   var entries = List<Entry<Int>>(), counts = List<Int>()
   for at, row in rows {
-    var session = Session.from_notebook(report(rows[at..]), entries), questions = 0
-    conclusion = session.run(call => {
-      questions += 1
-      if call.result == 0 { :yes } else { :no }
-    })
-
-    expect conclusion is :blamed(fault) and "{fault.call}" == "part({row}, 2) = 1"
-    counts.push(questions)
+    var session = Session.from_notebook(report(rows[at..]), entries)
+    fault = Call<Int> { function: "part", arguments: [row, 2], result: 1 }
+    counts.push(hunt(edit session, :blamed(fault), call => yes_if(call.result == 0)))
     entries = session.notebook()
   }
 
@@ -217,7 +201,7 @@ test "a notebook reads back from text" (
 }
 
 test "a notebook can be written by hand, and a misspelled verdict is refused" {
-  text = `[{"call": {"function": "step", "arguments": [8], "result": 0}, "verdict": "unsure"}]`
+  text = `[{"call": {"function": "step", "arguments": [8], "result": 9}, "verdict": "unsure"}]`
   expect json.decode_strict<List<Entry<Int>>>(text) == [unsure(step(8))]
   expect json.decode_strict<List<Entry<Int>>>(text.replace("unsure", "maybe")) fails json.Error {
     ..,

@@ -1,8 +1,5 @@
 import twentyq { Answer, Call, Doubt, Fault, Recording, Session }
-
-fn call_of(function: Str, argument: Int, result: Int) -> Call<Int> {
-  Call { function, arguments: [argument], result }
-}
+import ./hunts { call_of, yes_if }
 
 // This is wrong for 3.
 fn square(edit recording: Recording<Int>, n: Int) -> Int {
@@ -24,7 +21,7 @@ fn squares() -> Recording<Int> {
 }
 
 fn judge_square(call: Call<Int>) -> Answer {
-  if call.result == call.arguments[0] * call.arguments[0] { :yes } else { :no }
+  yes_if(call.result == call.arguments[0] * call.arguments[0])
 }
 
 expect "{Call<Int> { function: "max", arguments: [3, 4], result: 4 }}" == "max(3, 4) = 4"

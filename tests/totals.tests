@@ -1,6 +1,7 @@
 // Hunts for a fault in a chain of totals, where total(n) returns total(n - 1) + n.
 import twentyq { Answer, Call, Recording, Session }
-import ./helpers { named, yes }
+import ./helpers { yes }
+import ./hunts { call_of, named, questions_to_blame, record_chain, yes_if }
 
 // total(fault) adds one too many.
 fn total(n: Int, fault: Int) -> Int {
@@ -20,11 +21,12 @@ fn Program.leave(edit self, value: Int) -> Int {
 }
 
 fn Program.total(edit self, n: Int) -> Int {
-  innermost = @cached.clamp(1, n)
-  for k in reverse innermost..n + 1 { @recording.enter("total", [k]) }
-  for k in innermost..n { _ = @leave(total(k, @fault)) }
+  record_chain(edit @recording, "total", n, @cached.clamp(1, n), k => total(k, @fault)) catch _ {
+    panic("the calls were entered")
+  }
+
   if @has_cache { @cached = max(@cached, n) }
-  @leave(total(n, @fault))
+  total(n, @fault)
 }
 
 fn Program.series(edit self, n: Int, is_total_first: Bool) -> Int {
@@ -50,19 +52,16 @@ fn judge(call: Call<Int>, limit: Int) -> Answer {
   if call.function == "series" { return :unsure }
   if call.function != "total" { return :yes }
   n = call.arguments[0]
-  if n > limit { :unsure } else if call.result == n * (n + 1) / 2 { :yes } else { :no }
+  if n > limit { :unsure } else { yes_if(call.result == n * (n + 1) / 2) }
 }
 
 // Returns how many questions it takes to blame total(fault).
 fn questions(take session: Session<Int>, fault: Int, limit: Int = Int.max_value()) -> Int {
-  var count = 0
-  conclusion = session.run(call => {
-    count += 1
-    judge(call, limit)
-  })
-
-  expect conclusion is :blamed(found) and "{found.call}" == "total({fault}) = {total(fault, fault)}"
-  count
+  questions_to_blame(
+    session,
+    call_of("total", fault, total(fault, fault)),
+    call => judge(call, limit),
+  )
 }
 
 test "a trusted series is halved, with or without a cache, in either order, whenever it's trusted" {
@@ -123,8 +122,7 @@ fn checked_total(fault: Int, counted: Int = 0) -> Recording<Int> {
   program.recording.enter("is_positive", [])
   _ = program.total(5_000)
   program.recording.leave(1)
-  for n in reverse 1..counted + 1 { program.recording.enter("count", [n]) }
-  for n in 1..=counted { program.recording.leave(n) }
+  record_chain(edit program.recording, "count", counted, 1, n => n)
   value = program.total(5_000)
   program.recording.leave(value)
   program.recording

@@ -1,20 +1,14 @@
 // Trusting a function in the middle of a hunt.
 import twentyq { Answer, Call, Doubt, Recording, Session }
-import ./helpers {
-  a, a1, a2, b, b1, b2, expect_blame, named, no, small_tree, top, unsure, withdrawn, yes,
-}
+import ./helpers { a, a1, a2, b, b1, b2, expect_blame, no, small_tree, top, unsure, withdrawn, yes }
+import ./hunts { call_of, named, record_leaf, record_steps, step }
 
 fn reply(edit session: Session<Int>, question: Call<Int>, answer: Answer) {
   expect session.next() == :ask(question)
   session.answer(question, answer)
 }
 
-fn record_leaf(edit recording: Recording<Int>, call: Call<Int>) {
-  recording.enter(call.function, call.arguments)
-  recording.leave(call.result)
-}
-
-fn pad(n: Int) -> Call<Int> { Call { function: "pad", arguments: [n], result: 0 } }
+fn pad(n: Int) -> Call<Int> { call_of("pad", n) }
 
 const total = named("total")
 
@@ -106,16 +100,14 @@ test "an unsure can be withdrawn after its call is trusted, and the trust stays"
   expect session.suspects() == [a1, a2, b1, b2, b, top] and session.notebook() == [withdrawn(a)]
 }
 
-fn step(n: Int) -> Call<Int> { Call { function: "step", arguments: [n], result: 0 } }
-
 // top() calls log(), tick() and then step(15), and each step(k) calls step(k - 1), down to step(1).
 fn logged_chain() -> Recording<Int> {
   var recording = Recording<Int>.new()
   recording.enter("top", [])
   record_leaf(edit recording, named("log"))
   record_leaf(edit recording, named("tick"))
-  for n in reverse 1..16 { recording.enter("step", [n]) }
-  for _ in 0..16 { recording.leave(0) }
+  record_steps(edit recording, 15)
+  recording.leave(0)
   recording
 }
 

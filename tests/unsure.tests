@@ -1,21 +1,9 @@
 // Which questions follow an "unsure".
-import twentyq { Answer, Call, Doubt, Recording, Session }
-
-// The result of step(n) should be n. `fault` spoils its own result and every one above it.
-fn step(n: Int, fault: Int = 1) -> Call<Int> {
-  Call { function: "step", arguments: [n], result: if n >= fault { n + 1 } else { n } }
-}
-
-// Each step(n) calls step(n - 1), from step(size) down to step(1).
-fn chain(size: Int, fault: Int = 1) -> Session<Int> {
-  var recording = Recording<Int>.new()
-  for n in reverse 1..size + 1 { recording.enter("step", [n]) }
-  for n in 1..=size { recording.leave(step(n, fault).result) }
-  Session(recording)
-}
+import twentyq { Doubt, Recording, Session }
+import ./hunts { call_of, chain, judge_step, questions_to_blame, step, yes_if }
 
 test "someone who is unsure of everything is asked further and further out, and then over again" {
-  var session = chain(16), asked = List<Int>()
+  var session = Session(chain(16)), asked = List<Int>()
   conclusion = session.run(call => {
     asked.push(call.arguments[0])
     :unsure
@@ -27,7 +15,7 @@ test "someone who is unsure of everything is asked further and further out, and 
 }
 
 test "a yes puts the share back to a half, and the series starts again" {
-  var session = chain(16)
+  var session = Session(chain(16))
   session.answer(step(8), :unsure)
   session.answer(step(4), :yes)
   expect session.next() == :ask(step(10))
@@ -36,7 +24,7 @@ test "a yes puts the share back to a half, and the series starts again" {
 }
 
 test "a refusal leaves the share alone, and a withdrawal puts it back to a half" {
-  var session = chain(16)
+  var session = Session(chain(16))
   session.answer(step(8), :unsure)
   session.answer(step(4), :unsure)
   expect session.answer(step(16), :yes) fails :already_answered
@@ -47,7 +35,7 @@ test "a refusal leaves the share alone, and a withdrawal puts it back to a half"
 }
 
 test "an unsure counts although it wasn't asked for, or was given before" {
-  var session = chain(16)
+  var session = Session(chain(16))
   session.answer(step(15), :unsure)
   expect session.next() == :ask(step(4))
   session.answer(step(15), :unsure)
@@ -57,7 +45,7 @@ test "an unsure counts although it wasn't asked for, or was given before" {
 data Tired {}
 
 test "a judge who fails leaves the share alone" {
-  var session = chain(16)
+  var session = Session(chain(16))
   expect session.run(call => if call == step(12) { fail Tired {} } else { :unsure }) fails Tired {}
   expect session.run(_ => fail Tired {}) fails Tired {}
   expect session.next() == :ask(step(12))
@@ -65,28 +53,10 @@ test "a judge who fails leaves the share alone" {
   expect session.next() == :ask(step(2))
 }
 
-// Returns how many questions it takes to blame the call whose argument is `fault`.
-fn questions_to_blame(
-  take session: Session<Int>,
-  fault: Int,
-  judge: fn(Call<Int>) -> Answer,
-) -> Int {
-  var questions = 0
-  conclusion = session.run(call => {
-    questions += 1
-    judge(call)
-  })
-
-  expect conclusion is :blamed(found) and found.call.arguments == [fault]
-  questions
-}
-
 // The judge knows the steps from `first` to `last` of 5,000.
 fn questions_in_chain(fault: Int, first: Int, last: Int) -> Int {
-  questions_to_blame(chain(5_000, fault), fault, call => {
-    n = call.arguments[0]
-    if n < first or n > last { :unsure } else if call.result == n { :yes } else { :no }
-  })
+  session = Session(chain(5_000, fault))
+  questions_to_blame(session, step(fault, fault), call => judge_step(call, first, last))
 }
 
 test "someone who knows only the innermost 100 of 5,000 calls gets few questions" {
@@ -119,9 +89,9 @@ test "someone who knows Fibonacci's numbers up to the 20th of 90 gets few questi
   var recording = Recording<Int>.new(), cache = Map<Int, Int>(), known: List<Int> = [0, 1]
   _ = fib(edit recording, edit cache, 90)
   for n in 2..=20 { known.push(known[n - 1] + known[n - 2]) }
-  questions = questions_to_blame(Session(recording), 12, call => {
+  questions = questions_to_blame(Session(recording), call_of("fib", 12, 145), call => {
     right = known.get(call.arguments[0]) else return :unsure
-    if call.result == right { :yes } else { :no }
+    yes_if(call.result == right)
   })
 
   expect questions <= 15
