@@ -1,7 +1,8 @@
 // Counts the questions on cached recursions, whose calls share their callees, with the fault in
-// each call in turn.
+// each call in turn, and then on recursions that a trusted function shares.
 import twentyq { Call, Recording, Session }
 import ./hunts { questions_to_blame, yes_if }
+import ./totals { Totals, questions_for_total }
 
 type Cell = (Int, Int)
 
@@ -171,4 +172,33 @@ test "whatever reads a table, it takes a question to get in, its halvings, and t
   limit = 1 + kind.halvings + kind.steps.size
   expect tally.faults >= 63
   expect tally.counts.count(count => count > limit) <= 2
+}
+
+test "a trusted series is halved, with or without a cache, in either order, whenever it's trusted" {
+  var totals = Totals(900, has_cache: each(false, true))
+  _ = totals.series(1_000, is_total_first: each(false, true))
+  var later = Session(totals.recording)
+  later.trust("series")
+  expect questions_for_total(Session(totals.recording, ["series"]), 900) <= 20
+  expect questions_for_total(later, 900) <= 20
+}
+
+type SeriesFault = Int where 1 <= it <= 1_000
+
+test "a trusted series is halved wherever the fault is" (fault: SeriesFault, is_total_first: Bool) {
+  var totals = Totals(fault, has_cache: true)
+  _ = totals.series(1_000, is_total_first)
+  expect questions_for_total(Session(totals.recording, ["series"]), fault) <= 20
+}
+
+test "a trusted series of 5,000 is halved" {
+  var totals = Totals(4_500, has_cache: true)
+  _ = totals.series(5_000, is_total_first: each(false, true))
+  expect questions_for_total(Session(totals.recording, ["series"]), 4_500) <= 20
+}
+
+test "a trusted map that recurses through a helper is halved" {
+  var totals = Totals(684, has_cache: each(false, true))
+  _ = totals.map(700)
+  expect questions_for_total(Session(totals.recording, ["map", "rest"]), 684) <= 20
 }

@@ -3,6 +3,7 @@ import json { Json }
 import twentyq { Call, CannotStart, Entry, Recording, Session }
 import ./helpers { a, a1, a2, b, b1, b2, expect_blame, no, small_tree, top, unsure, withdrawn, yes }
 import ./hunts { chain, hunt, named, step, yes_if }
+import ./totals { Totals, judge_total, questions_for_total }
 
 expect "{withdrawn(step(3))}" == "step(3) = 4: withdrawn"
 
@@ -32,6 +33,23 @@ test first_question {
   [unsure(step(8)), withdrawn(step(4))]            => 7
   [unsure(step(8)), yes(gone), no(step(16))]       => 4
   [no(step(12)), unsure(step(14))]                 => 6
+}
+
+test "a hunt that reloads its notebook asks the same questions as one that doesn't" {
+  answers_per_run = each(1, 5)
+  var totals = Totals(60)
+  _ = totals.total(5_000)
+  var session = Session(totals.recording)
+  for at, n in [2500, 1250, 3750, 625, 4375, 312, 4687, 156, 4844, 78, 39, 58, 68, 63, 60, 59] {
+    :ask(call) = session.next() else panic("the hunt ended early")
+    expect call.arguments == [n]
+    session.answer(call, judge_total(call, limit: 100))
+    if (at + 1) % answers_per_run == 0 {
+      session = Session.from_notebook(totals.recording, session.notebook())
+    }
+  }
+
+  expect questions_for_total(session, 60) == 0
 }
 
 test "an answer that's given again goes last" {

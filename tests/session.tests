@@ -1,5 +1,6 @@
 import twentyq { Answer, Call, Doubt, Fault, Recording, Session }
 import ./hunts { call_of, yes_if }
+import ./totals { Totals, judge_total }
 
 // This is wrong for 3.
 fn square(edit recording: Recording<Int>, n: Int) -> Int {
@@ -109,6 +110,15 @@ test "a call that wasn't recorded is refused" {
 }
 
 test "a session needs a whole tree" { expect Session(Recording<Text>.new()) fails :empty }
+
+test "a cache that was filled before the recording gets its hit blamed, and an empty one doesn't" {
+  (cached, blamed) = each((80, 80), (0, 60))
+  var totals = Totals { ..Totals(60, has_cache: true), cached }
+  _ = totals.total(100)
+  var session = Session(totals.recording)
+  expect session.run(call => judge_total(call, 100)) is :blamed(fault)
+    and fault.call.arguments == [blamed]
+}
 
 // reaches("a") calls reaches("b"), which meets "a" again and then calls a faulty neighbors("b").
 fn graph_walk(records_visited: Bool) -> Session<Text> {

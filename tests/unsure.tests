@@ -1,6 +1,10 @@
 // Which questions follow an "unsure".
 import twentyq { Doubt, Recording, Session }
-import ./hunts { call_of, chain, judge_step, questions_to_blame, step, yes_if }
+import ./helpers { yes }
+import ./hunts {
+  call_of, chain, hunt, judge_step, named, questions_to_blame, record_chain, step, yes_if,
+}
+import ./totals { Totals, faulty_total, judge_total, questions_for_total }
 
 test "someone who is unsure of everything is asked further and further out, and then over again" {
   var session = Session(chain(16)), asked = List<Int>()
@@ -95,4 +99,45 @@ test "someone who knows Fibonacci's numbers up to the 20th of 90 gets few questi
   })
 
   expect questions <= 15
+}
+
+// Half of the suspects are calls of series, so most of the questions get an unsure.
+test "a series that I can't judge doesn't get the totals asked about one by one" {
+  var totals = Totals(900, has_cache: true)
+  _ = totals.series(1_000, is_total_first: each(false, true))
+  var session = Session(totals.recording)
+  expect hunt(edit session, :blamed(faulty_total(900)), call => judge_total(call)) <= 53
+  expect session.notebook().count(entry => entry.call.function == "total") <= 20
+}
+
+const is_positive = named("is_positive", 1)
+
+// report() calls is_positive(), which is right although it works out total(5000). Then it calls a
+// right chain of `counted` other calls, and total(5000) itself.
+fn checked_total(fault: Int, counted: Int = 0) -> Recording<Int> {
+  var totals = Totals(fault)
+  totals.recording.enter("report", [])
+  totals.recording.enter("is_positive", [])
+  _ = totals.total(5_000)
+  totals.recording.leave(1)
+  record_chain(edit totals.recording, "count", counted, 1, n => n)
+  value = totals.total(5_000)
+  totals.recording.leave(value)
+  totals.recording
+}
+
+test "a yes above the totals doesn't stop the series of shares" {
+  session = Session.from_notebook(checked_total(60), [yes(is_positive)])
+  expect questions_for_total(session, 60, limit: 100) <= 25
+  expect questions_for_total(session, 60) <= 13
+}
+
+test "under a yes, a fault in any of the innermost 100 totals takes few questions" {
+  fault = each(1..=100)
+  session = Session.from_notebook(checked_total(fault), [yes(is_positive)])
+  expect questions_for_total(session, fault, limit: 100) <= 80
+}
+
+test "the shares reach the totals once the other questions are used up" {
+  expect questions_for_total(Session(checked_total(60, counted: 5_000)), 60, limit: 100) <= 40
 }
