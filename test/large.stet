@@ -1,7 +1,8 @@
 // Searches large recordings of several shapes, and checks the blame and the number of questions.
 import twentyq { Call, Entry, Recording, Session }
-
-data Miss { shape: Text }
+import /tests/hunts { call_of, chain, judge_step, named, record_leaf, step, yes_if }
+import /tests/totals { Totals, faulty_total, judge_total }
+import ./checks { Check }
 
 // Adds up from..to. Splitting in halves makes a balanced tree, and splitting off one number at a
 // time makes a flat one. It's wrong for the one number `fault`.
@@ -22,21 +23,6 @@ fn total(edit recording: Recording<Int>, from: Int, to: Int, is_flat: Bool, faul
 
   recording.leave(result) catch _ { panic("the call was entered") }
   result
-}
-
-fn true_total(arguments: [Int]) -> Int {
-  (arguments[0] + arguments[1] - 1) * (arguments[1] - arguments[0]) / 2
-}
-
-// A recursion that counts its own depth, and skips a number at `fault`.
-fn chain(depth: Int, fault: Int) -> Recording<Int> {
-  var recording = Recording<Int>.new()
-  for n in reverse 0..depth { recording.enter("count", [n]) }
-  for n in 0..depth {
-    recording.leave(if n < fault { n } else { n + 1 })
-  }
-
-  recording
 }
 
 // Counts the paths across a grid, modulo a prime, with a cache. It's wrong at the cell `fault`.
@@ -63,43 +49,20 @@ fn paths(
   cache[(x, y)]
 }
 
-fn check(
-  shape: Str,
-  take recording: Recording<Int>,
-  fault: [Int],
-  most_questions: Int,
-  reference: fn([Int]) -> Int,
-) {
-  size = recording.size
-  start = Clock.monotonic()
-  var session = Session(recording), questions = 0
-  conclusion = session.run(call => {
-    questions += 1
-    if call.result == reference(call.arguments) { :yes } else { :no }
-  })
-
-  Console.print(
-    "{shape}: {size} calls, {questions} questions, {(Clock.monotonic() - start).ms()} ms"
-  )
-  :blamed(found) = conclusion else fail Miss { shape }
-  if found.call.arguments != fault or questions > most_questions { fail Miss { shape } }
+fn check_chain() {
+  recording = chain(1_000_000, 314_160)
+  check = Check("chain")
+  var session = Session(recording)
+  _ = check.hunt(edit session, :blamed(step(314_160, 314_160)), 20, call => judge_step(call))
 }
 
 // The judge knows only the innermost 100 calls of a million. The 26th share is the first that's
 // small enough to reach them, and its 61 suspects take 6 halvings.
 fn check_unsure() {
-  start = Clock.monotonic()
-  var session = Session(chain(1_000_000, 59)), questions = 0
-  conclusion = session.run(call => {
-    questions += 1
-    n = call.arguments[0]
-    if n >= 100 { :unsure } else if call.result == n { :yes } else { :no }
-  })
-
-  shape = "chain, mostly unsure"
-  Console.print("{shape}: {questions} questions, {(Clock.monotonic() - start).ms()} ms")
-  :blamed(found) = conclusion else fail Miss { shape }
-  if found.call.arguments != [59] or questions > 26 + 6 { fail Miss { shape } }
+  recording = chain(1_000_000, 60)
+  check = Check("chain, mostly unsure")
+  var session = Session(recording)
+  _ = check.hunt(edit session, :blamed(step(60, 60)), 26 + 6, call => judge_step(call, last: 100))
 }
 
 // One call makes 100,000 others, and the notebook says yes to all but one of them.
@@ -107,134 +70,103 @@ fn check_notebook() {
   var recording = Recording<Int>.new(), entries = List<Entry<Int>>()
   recording.enter("all", [])
   for n in 1..=100_000 {
-    call = Call<Int> { function: "item", arguments: [n], result: 0 }
-    recording.enter(call.function, call.arguments)
-    recording.leave(call.result)
+    call = call_of("item", n)
+    record_leaf(edit recording, call)
     if n != 70_000 { entries.push(Entry { call, verdict: :yes }) }
   }
 
   recording.leave(1)
-  start = Clock.monotonic()
-  var session = Session.from_notebook(recording, entries), answered = List<Entry<Int>>()
-  conclusion = session.run(call => {
-    answered.push(Entry { call, verdict: :yes })
-    :yes
-  })
-
-  shape = "flat, from a notebook"
-  :blamed(fault) = conclusion else fail Miss { shape }
-  grounds = session.grounds(fault) else fail Miss { shape }
+  check = Check("flat, from a notebook")
+  var session = Session.from_notebook(recording, entries)
+  _ = check.hunt(edit session, :blamed(named("all", 1)), 1, _ => :yes)
+  :done(:blamed(fault)) = session.next() else panic("the hunt ended in a blame")
+  grounds = session.grounds(fault)
   notebook = session.notebook()
-  elapsed = Clock.monotonic() - start
-  Console.print("{shape}: {answered.size} questions, {elapsed.ms()} ms")
-  if answered.size != 1 or answered[0].call.arguments != [70_000] { fail Miss { shape } }
-  if fault.position != 0 or grounds.size != 100_000 { fail Miss { shape } }
-  if notebook != entries + answered or elapsed > 1s { fail Miss { shape } }
+  check.expect_within(1s)
+  check.expect_that(fault.position == 0, "the fault isn't the outermost call")
+  check.expect_that(grounds?.size == 100_000, "the grounds aren't the 100,000 yeses")
+  entries.push(Entry { call: call_of("item", 70_000), verdict: :yes })
+  check.expect_that(notebook == entries, "the notebook didn't gain just the yes for item(70000)")
+}
+
+// The notebook is unsure of all but the innermost 100 calls of a chain of 200,000.
+fn check_carried_unsures() {
+  recording = chain(200_000, 60)
+  var entries = List<Entry<Int>>()
+  for n in 101..=200_000 { entries.push(Entry { call: step(n, 60), verdict: :unsure }) }
+
+  check = Check("chain, from a notebook of unsures")
+  var session = Session.from_notebook(recording, entries)
+  check.expect_within(2s)
+  _ = check.hunt(edit session, :blamed(step(60, 60)), 100, call => judge_step(call))
 }
 
 // A report pads a million cells, and then gets its total wrong.
 fn check_trust() {
   var recording = Recording<Int>.new()
   recording.enter("report", [])
-  for n in 1..=1_000_000 {
-    recording.enter("pad", [n])
-    recording.leave(0)
-  }
-
-  recording.enter("total", [])
-  recording.leave(1)
+  for n in 1..=1_000_000 { record_leaf(edit recording, call_of("pad", n)) }
+  record_leaf(edit recording, named("total", 1))
   recording.leave(1)
 
-  shape = "flat, trusted midway"
-  var session = Session(recording), asked = List<Text>()
-  :ask(first) = session.next() else fail Miss { shape }
-  start = Clock.monotonic()
+  var session = Session(recording)
+  first = session.next()
+  check = Check("flat, trusted midway")
   session.trust("pad")
-  conclusion = session.run(call => {
-    asked.push(call.function)
-    :no
-  })
-
-  elapsed = Clock.monotonic() - start
-  Console.print("{shape}: {asked.size} questions, {elapsed.ms()} ms")
-  :blamed(fault) = conclusion else fail Miss { shape }
-  if "{first}" != "pad(1) = 0" or asked != ["total"] { fail Miss { shape } }
-  if fault.call.function != "total" or elapsed > 1s { fail Miss { shape } }
-}
-
-// The notebook is unsure of all but the innermost 100 calls of a chain of 200,000.
-fn check_carried_unsures() {
-  recording = chain(200_000, 59)
-  var entries = List<Entry<Int>>()
-  for n in 100..200_000 {
-    call = Call<Int> { function: "count", arguments: [n], result: n + 1 }
-    entries.push(Entry { call, verdict: :unsure })
-  }
-
-  shape = "chain, from a notebook of unsures"
-  start = Clock.monotonic()
-  var session = Session.from_notebook(recording, entries)
-  elapsed = Clock.monotonic() - start
-  Console.print("{shape}: started in {elapsed.ms()} ms")
-  conclusion = session.run(call => if call.result == call.arguments[0] { :yes } else { :no })
-  :blamed(fault) = conclusion else fail Miss { shape }
-  if fault.call.arguments != [59] or elapsed > 2s { fail Miss { shape } }
+  _ = check.hunt(edit session, :blamed(named("total", 1)), 1, _ => :no)
+  check.expect_within(1s)
+  check.expect_that(first == :ask(call_of("pad", 1)), "the first question wasn't about pad(1)")
 }
 
 // A trusted series(n) calls series(n - 1), and then a chain of n that has no cache.
 fn check_trusted_series() {
-  var recording = Recording<Int>.new(), sum = 0
-  for n in reverse 1..5_001 { recording.enter("series", [n]) }
-  for n in 1..=5_000 {
-    var value = 0
-    for k in reverse 1..n + 1 { recording.enter("total", [k]) }
-    for k in 1..=n {
-      value += if k == 4_500 { k + 1 } else { k }
-      recording.leave(value)
-    }
+  var totals = Totals(4_500)
+  _ = totals.series(5_000, is_total_first: false)
+  check = Check("trusted series")
+  var session = Session(totals.recording, trusted: ["series"])
+  _ = check.hunt(edit session, :blamed(faulty_total(4_500)), 20, call => judge_total(call))
+}
 
-    sum += value
-    recording.leave(sum)
-  }
-
-  shape = "trusted series"
-  var session = Session(recording, trusted: ["series"])
-  conclusion = session.run(call => {
-    if call.result == true_total([1, call.arguments[0] + 1]) { :yes } else { :no }
+fn check_total(size: Int, is_flat: Bool, fault: Int, most_questions: Int) {
+  var recording = Recording<Int>.new()
+  _ = total(edit recording, 0, size, is_flat, fault)
+  faulty = Call<Int> { function: "total", arguments: [fault, fault + 1], result: fault + 1 }
+  check = Check(if is_flat { "flat" } else { "balanced" })
+  var session = Session(recording)
+  _ = check.hunt(edit session, :blamed(faulty), most_questions, call => {
+    (from, to) = (call.arguments[0], call.arguments[1])
+    yes_if(call.result == (from + to - 1) * (to - from) / 2)
   })
+}
 
-  questions = session.notebook().size
-  Console.print("{shape}: {questions} questions")
-  :blamed(fault) = conclusion else fail Miss { shape }
-  if fault.call.arguments != [4_500] or questions > 20 { fail Miss { shape } }
+// A grid's 10,200 different calls take 14 halvings, and the fault has two calls to confirm.
+fn check_grids() {
+  var unused = Recording<Int>.new(), right = Map<(Int, Int), Int>()
+  _ = paths(edit unused, edit right, 100, 100, none)
+  for x in 1..=100 by 3 {
+    for y in 1..=100 by 9 {
+      var grid = Recording<Int>.new(), cache = Map<(Int, Int), Int>()
+      _ = paths(edit grid, edit cache, 100, 100, (x, y))
+      faulty = Call<Int> { function: "paths", arguments: [x, y], result: cache[(x, y)] }
+      check = Check("cached grid, wrong at {x}, {y}")
+      var session = Session(grid)
+      _ = check.hunt(edit session, :blamed(faulty), 14 + 2, call => {
+        yes_if(call.result == right[(call.arguments[0], call.arguments[1])])
+      })
+    }
+  }
 }
 
 fn main() {
-  check("chain", chain(1_000_000, 314_159), [314_159], 20, arguments => arguments[0])
+  check_chain()
   check_unsure()
   check_notebook()
   check_carried_unsures()
   check_trust()
   check_trusted_series()
-
-  var balanced = Recording<Int>.new()
-  _ = total(edit balanced, 0, 500_000, false, 314_159)
-  check("balanced", balanced, [314_159, 314_160], 38, true_total)
+  check_total(500_000, is_flat: false, fault: 314_159, most_questions: 38)
 
   // No question can clear more than one of these, and the fault is the last.
-  var flat = Recording<Int>.new()
-  _ = total(edit flat, 0, 5_000, true, 4_999)
-  check("flat", flat, [4_999, 5_000], 5_000, true_total)
-
-  var unused = Recording<Int>.new(), right = Map<(Int, Int), Int>()
-  _ = paths(edit unused, edit right, 100, 100, none)
-
-  // Its 10,200 different calls take 14 halvings, and the fault has two calls to confirm.
-  for x in 1..=100 by 3 {
-    for y in 1..=100 by 9 {
-      var grid = Recording<Int>.new(), cache = Map<(Int, Int), Int>()
-      _ = paths(edit grid, edit cache, 100, 100, (x, y))
-      check("cached grid, wrong at {x}, {y}", grid, [x, y], 16, cell => right[(cell[0], cell[1])])
-    }
-  }
+  check_total(5_000, is_flat: true, fault: 4_999, most_questions: 5_000)
+  check_grids()
 }

@@ -1,7 +1,7 @@
 // Times hunts in cached tables, where each call reads many of the earlier ones.
-import twentyq { Call, Entry, Recording, Session }
-
-data Miss { shape: Text }
+import twentyq { Entry, Recording, Session }
+import /tests/hunts { Ending, call_of, yes_if }
+import ./checks { Check }
 
 // How best(n) gets the earlier results: by itself, by one helper, or by a wrapper around each.
 type Access = direct | helper | wrapper
@@ -45,31 +45,21 @@ fn record(shape: Shape) -> Recording<Int> {
 }
 
 // Returns how many questions there were. With `is_limited`, the judge is unsure of each odd n.
-fn hunt(take session: Session<Int>, shape: Shape, is_limited: Bool = false) -> Int {
-  var questions = 0
-  conclusion = session.run(call => {
-    questions += 1
+fn hunt(check: Check, take session: Session<Int>, shape: Shape, is_limited: Bool = false) -> Int {
+  function = if shape.access is :helper { "read_all" } else { "best" }
+  wrong = call_of(function, shape.fault, shape.fault + 1)
+  ending: Ending = if is_limited { :undecided(wrong) } else { :blamed(wrong) }
+  check.hunt(edit session, ending, Int.max_value(), call => {
     n = call.arguments[0]
-    if is_limited and n % 2 == 1 { :unsure } else if call.result == n { :yes } else { :no }
+    if is_limited and n % 2 == 1 { :unsure } else { yes_if(call.result == n) }
   })
-
-  wrong = match conclusion {
-    :blamed(fault) if not is_limited => fault.call
-    :undecided(doubt) if is_limited => doubt.wrong
-    else => fail Miss { shape: "{shape}" }
-  }
-
-  if wrong.arguments != [shape.fault] { fail Miss { shape: "{shape}" } }
-  questions
 }
 
 fn check_rod_cutting() {
-  start = Clock.monotonic()
+  check = Check("rod cutting")
   shape = Shape { size: 4_000, fault: 3_600, span: 4_000 }
-  questions = hunt(Session(record(shape)), shape)
-  elapsed = Clock.monotonic() - start
-  Console.print("rod cutting: {questions} questions, {elapsed.ms()} ms")
-  if elapsed > 10s { fail Miss { shape: "rod cutting" } }
+  _ = hunt(check, Session(record(shape)), shape)
+  check.expect_within(10s)
 }
 
 // The notebook has a no for the fault, and a yes for every third call of best beneath it.
@@ -79,28 +69,26 @@ fn time_per_question(shape: Shape, answers: Answers) -> Duration {
   var entries = List<Entry<Int>>()
   if answers is :from_notebook {
     for n in 0..shape.fault by 3 {
-      entries.push(Entry {
-        call: Call { function: "best", arguments: [n], result: n },
-        verdict: :yes,
-      })
+      entries.push(Entry { call: call_of("best", n, n), verdict: :yes })
     }
 
-    faulty = Call<Int> { function: "best", arguments: [shape.fault], result: shape.fault + 1 }
-    entries.push(Entry { call: faulty, verdict: :no })
+    entries.push(Entry { call: call_of("best", shape.fault, shape.fault + 1), verdict: :no })
   }
 
   session = Session.from_notebook(record(shape), entries)
-  start = Clock.monotonic()
-  questions = hunt(session, shape, is_limited: answers is :limited)
-  (Clock.monotonic() - start) / questions
+  check = Check("{shape}, {answers}")
+  questions = hunt(check, session, shape, is_limited: answers is :limited)
+  check.elapsed() / questions
 }
 
 // The yardstick has as many different calls, each of which reads only the two before it.
 fn check_time_per_question(shape: Shape, answers: Answers) {
   yardstick = time_per_question(Shape { ..shape, span: 2 }, :limited)
   time = time_per_question(shape, answers)
-  Console.print("{shape}, {answers}: {time} for a question, against {yardstick}")
-  if time > yardstick * 25 { fail Miss { shape: "{shape}, {answers}" } }
+  times = "{time} for a question, against {yardstick}"
+  Console.print("  {times}")
+  Check("{shape}, {answers}")
+    .expect_that(time <= yardstick * 25, "{times} is over 25 times as long")
 }
 
 fn main() {
