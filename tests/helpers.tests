@@ -15,8 +15,7 @@ pub const b = named("b")
 pub const b1 = named("b1")
 pub const b2 = named("b2")
 
-pub fn small_tree() -> Recording<Int> {
-  var recording = Recording<Int>.new()
+pub fn record_small_tree(edit recording: Recording<Int>) {
   recording.enter("top", [])
   for branch in ["a", "b"] {
     recording.enter(branch, [])
@@ -29,6 +28,11 @@ pub fn small_tree() -> Recording<Int> {
   }
 
   recording.leave(0)
+}
+
+pub fn small_tree() -> Recording<Int> {
+  var recording = Recording<Int>.new()
+  record_small_tree(edit recording)
   recording
 }
 

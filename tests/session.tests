@@ -1,5 +1,6 @@
 import twentyq { Answer, Call, Doubt, Fault, Recording, Session }
-import ./hunts { call_of, yes_if }
+import ./helpers { a, a1, b, expect_blame, record_small_tree, small_tree, yes }
+import ./hunts { call_of, named, yes_if }
 import ./totals { Totals, judge_total }
 
 // This is wrong for 3.
@@ -109,7 +110,46 @@ test "a call that wasn't recorded is refused" {
   expect session.withdraw(call_of("square", 3, 9)) fails :not_recorded
 }
 
+// Returns what a failure prints, or none if there was no failure.
+fn printed_failure<E: Shown>(action: fn() fails E) -> Text? {
+  action() catch failure { return "{failure}" }
+  none
+}
+
+test "a refusal says why" {
+  var session = Session(small_tree())
+  session.answer(a, :yes)
+  expect printed_failure(() => session.answer(a, :no))
+    == "that call is already known to be right or wrong"
+  expect printed_failure(() => session.answer(a1, :no))
+    == "that call is trusted, or has been cleared"
+  expect printed_failure(() => session.answer(named("gone"), :no))
+    == "that call isn't in the recording"
+  expect printed_failure(() => session.withdraw(b)) == "that call has no answer to withdraw"
+}
+
 test "a session needs a whole tree" { expect Session(Recording<Text>.new()) fails :empty }
+
+fn expect_no_start(recording: Recording<Int>, reason: Str) {
+  expect printed_failure(() => { _ = Session(recording) }) == reason
+  expect printed_failure(() => { _ = Session.from_notebook(recording, [yes(a)]) }) == reason
+}
+
+test "a recording that isn't one tree gets the same reason with or without a notebook" {
+  var recording = Recording<Int>.new()
+  expect_no_start(recording, "no call was recorded")
+  for _ in 0..2 { record_small_tree(edit recording) }
+  expect_no_start(recording, "the recording has more than one outermost call")
+  recording.enter("top", [])
+  expect_no_start(recording, "a call was entered and never left")
+}
+
+test "leaving when no call was entered fails, and doesn't spoil the recording" {
+  var recording = Recording<Int>.new()
+  expect printed_failure(() => recording.leave(0)) == "there is no call to leave"
+  record_small_tree(edit recording)
+  expect Session(recording).next() == :ask(a)
+}
 
 test "a cache that was filled before the recording gets its hit blamed, and an empty one doesn't" {
   (cached, blamed) = each((80, 80), (0, 60))
@@ -140,4 +180,32 @@ test "a walk that meets itself gets the inner call blamed, unless its visited se
   var session = graph_walk(records_visited: true)
   conclusion = session.run(call => if call.arguments == ["a", "a b"] { :yes } else { :no })
   expect conclusion is :blamed(fault) and fault.call.function == "neighbors"
+}
+
+fn best(n: Int) -> Call<Int> { call_of("best", n) }
+
+fn bests(first: Int, last: Int) -> List<Call<Int>> {
+  List.filled_by(last - first + 1, at => best(first + at))
+}
+
+// A cached best(n) calls the 40 before it, or all that there are, lowest first.
+fn record_window(edit recording: Recording<Int>, edit cache: Set<Int>, n: Int) {
+  recording.enter("best", [n])
+  if cache.add(n) {
+    for earlier in max(n - 40, 0)..n { record_window(edit recording, edit cache, earlier) }
+  }
+
+  recording.leave(0) catch _ { panic("the call was entered") }
+}
+
+test "a sliding window's calls stay suspects until every way to them is confirmed" {
+  var recording = Recording<Int>.new(), cache = Set<Int>()
+  record_window(edit recording, edit cache, 100)
+  var session = Session(recording)
+  for n in reverse 61..100 { session.answer(best(n), :yes) }
+  expect session.suspects() == bests(0, 60) + [best(100)]
+  session.answer(best(60), :yes)
+  expect_blame(session, best(100), bests(60, 99).map(yes))
+  session.withdraw(best(80))
+  expect session.suspects() == bests(0, 59) + [best(80), best(100)]
 }

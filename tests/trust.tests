@@ -1,7 +1,7 @@
 // Trusting a function in the middle of a hunt.
-import twentyq { Answer, Call, Doubt, Recording, Session }
+import twentyq { Answer, Call, Doubt, Entry, Recording, Session }
 import ./helpers { a, a1, a2, b, b1, b2, expect_blame, no, small_tree, top, unsure, withdrawn, yes }
-import ./hunts { call_of, named, record_leaf, record_steps, step }
+import ./hunts { call_of, named, questions_to_blame, record_leaf, record_steps, step, yes_if }
 
 fn reply(edit session: Session<Int>, question: Call<Int>, answer: Answer) {
   expect session.next() == :ask(question)
@@ -133,4 +133,51 @@ test "new trust puts the share back to a half although no suspect goes, but only
   reply(edit session, step(7), :unsure)
   session.trust(name)
   expect session.next() == :ask(step(4))
+}
+
+test "trust isn't in the notebook, so a reload after it carries the series on" {
+  var session = Session(logged_chain(), trusted: ["tick"])
+  reply(edit session, step(8), :unsure)
+  session.trust("log")
+  expect session.next() == :ask(step(7))
+  reloaded = Session.from_notebook(logged_chain(), session.notebook(), ["tick", "log"])
+  expect reloaded.next() == :ask(step(4))
+}
+
+test "a carried unsure for a trusted call doesn't move the share" {
+  entries: List<Entry<Int>> = [unsure(named("tick"))]
+  expect Session.from_notebook(logged_chain(), entries).next() == :ask(step(4))
+  expect Session.from_notebook(logged_chain(), entries, ["tick"]).next() == :ask(step(8))
+}
+
+// Counting domino tilings, a(n) and b(n) call each other. a(900) is faulty, and a call that it
+// spoils returns 1. b(n) is above it from b(901) on, and a(n) from a(902) on.
+fn tiling(function: Str, n: Int) -> Call<Int> {
+  is_spoiled = if function == "a" { n == 900 or n >= 902 } else { n >= 901 }
+  call_of(function, n, Int(is_spoiled))
+}
+
+fn record_tiling(edit recording: Recording<Int>, edit cache: Set<Call<Int>>, call: Call<Int>) {
+  recording.enter(call.function, call.arguments)
+  n = call.arguments[0]
+  if cache.add(call) and n >= 2 {
+    (back_to_a, back_to_b) = if call.function == "a" { (2, 1) } else { (1, 2) }
+    record_tiling(edit recording, edit cache, tiling("a", n - back_to_a))
+    record_tiling(edit recording, edit cache, tiling("b", n - back_to_b))
+  }
+
+  recording.leave(call.result) catch _ { panic("the call was entered") }
+}
+
+fn questions_in_tiling(trusted: [Text], take entries: List<Entry<Int>>) -> Int {
+  var recording = Recording<Int>.new(), cache = Set<Call<Int>>()
+  record_tiling(edit recording, edit cache, tiling("a", 1_000))
+  session = Session.from_notebook(recording, entries, trusted)
+  questions_to_blame(session, tiling("a", 900), call => yes_if(call.result == 0))
+}
+
+test "trusting one of two functions that call each other adds questions, but a yes avoids them" {
+  expect questions_in_tiling([], []) == 11
+  expect questions_in_tiling(["b"], []) == 452
+  expect questions_in_tiling(["b"], [yes(tiling("b", 899))]) == 6
 }
