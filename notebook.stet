@@ -1,8 +1,8 @@
 // A notebook is a plain list of calls, each with what was last said about it.
 
 import json { Json }
+import ./knowledge { Verdict }
 import ./recording { Call, NotATree }
-import ./search { Verdict }
 
 part proofs/notebook
 

@@ -2,35 +2,10 @@
 // call, so they don't depend on the order of the answers. Only the share that a question aims at
 // does.
 
-import ./shortcuts { Shortcuts, makes }
+import ./knowledge { Answer, Mark, Verdict, is_ordered, makes, mark_of, reaches, verdict_of }
+import ./shortcuts { Shortcuts }
 
 part proofs/search
-
-pub type Answer = yes | no | unsure
-
-// The last thing that was said about a call.
-pub type Verdict = yes | no | unsure | withdrawn
-
-pub table verdict_of(answer: Answer) -> Verdict {
-  :yes    => :yes
-  :no     => :no
-  :unsure => :unsure
-}
-
-// What is known about a call's result.
-pub type Mark = unasked | trusted | answered(Answer) | withdrawn
-
-// The root's result is wrong, or there would be no search. That outweighs any trust in it, and so
-// does a yes or a no for any other call.
-pub table mark_of(is_root: Bool, is_trusted: Bool, verdict: Verdict?) -> Mark {
-  true  | _     | _                => :answered(:no)
-  false | _     | some(:yes)       => :answered(:yes)
-  false | _     | some(:no)        => :answered(:no)
-  false | true  | _                => :trusted
-  false | false | some(:unsure)    => :answered(:unsure)
-  false | false | some(:withdrawn) => :withdrawn
-  false | false | none             => :unasked
-}
 
 // Why an answer can't be given or withdrawn.
 pub type Refusal = not_recorded | already_answered | not_a_suspect | not_answered
@@ -627,13 +602,6 @@ pub fn Search.trust(edit self, is_named: [Bool]) {
 
 // The claims above are written in these terms, which are never compiled.
 
-// Every call comes after its callees.
-pub spec fn is_ordered(callees: [List<Size>]) -> Bool {
-  every call in 0..callees.size {
-    every callee in callees[call] { callee < call }
-  }
-}
-
 // How far `weight` is from a share of `total`, times the share's denominator so that it's exact.
 spec fn distance_from(share: Share, total: Int, weight: Int) -> Int {
   (weight * share.denominator - total * share.numerator).abs()
@@ -646,17 +614,6 @@ spec fn is_asked_first(share: Share, weights: [Int], total: Int, call: Int, othe
   own = distance_from(share, total, weights[call])
   others = distance_from(share, total, weights[other])
   weights[call] != 0 and (own < others or (own == others and call <= other))
-}
-
-// Whether `to` is `from`, or is beneath it by a way that has no confirmed call.
-pub spec fn reaches(callees: [List<Size>], marks: [Mark], from: Int, to: Int) -> Bool {
-  decreases from - to
-
-  if not (0 <= to <= from and from < marks.size and from < callees.size) { return false }
-  to == from
-    or (marks[to] != :answered(:yes) and any caller in to + 1..from + 1 {
-      callees[caller].any(callee => callee == to) and reaches(callees, marks, from, caller)
-    })
 }
 
 // The first to return of the wrong calls that `root` reaches.

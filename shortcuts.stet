@@ -2,7 +2,7 @@
 // sweep down the calls will meet those results there, so it can skip them here. Shortcuts change
 // how long a sweep takes, and never what it finds.
 
-import ./search { Mark, is_ordered, reaches }
+import ./knowledge { Mark, is_ordered, makes, reaches }
 
 part proofs/shortcuts
 
@@ -147,10 +147,6 @@ fn find(
 }
 
 // The claims above are written in these terms, which are never compiled.
-
-pub spec fn makes(callees: [List<Size>], caller: Int, call: Int) -> Bool {
-  0 <= caller < callees.size and callees[caller].any(callee => callee == call)
-}
 
 // Whether `call` returned before `caller`, and was made by it or by one of `relays`.
 spec fn is_next(callees: [List<Size>], caller: Int, relays: [Size], call: Int) -> Bool {

@@ -6,6 +6,7 @@
 
 pub module
 
+import ./knowledge { mark_of, verdict_of }
 import ./notebook
 import ./recording
 import ./search { Search }
@@ -17,12 +18,12 @@ pub type Recording<V: Key + Copy + Owned> = recording.Recording<V>
 pub type NotATree = recording.NotATree
 
 // Whether a call's result is right for its arguments: yes, no or unsure.
-pub type Answer = search.Answer
+pub type Answer = knowledge.Answer
 pub type Refusal = search.Refusal
 
 // One line of a notebook: a call, with yes, no, unsure or withdrawn.
 pub type Entry<V: Key + Copy + Owned> = notebook.Entry<V>
-pub type Verdict = search.Verdict
+pub type Verdict = knowledge.Verdict
 pub type CannotStart<V: Key + Copy + Owned> = notebook.CannotStart<V>
 
 // A call that returned a wrong result, although each of its direct calls is confirmed or trusted.
@@ -221,10 +222,8 @@ pub fn Session.answer(edit self, call: Call<V>, answer: Answer) fails Refusal {
   claim (fails :already_answered) == ((old self).mark(call) is some(:answered(:yes | :no)))
   claim never (fails :not_answered)
   claim if succeeds {
-    @entries() == notebook.with_entry((old self).entries(), Entry {
-      call,
-      verdict: search.verdict_of(answer),
-    })
+    @entries()
+      == notebook.with_entry((old self).entries(), Entry { call, verdict: verdict_of(answer) })
   }
 
   claim if fails { identical(self, old self) }
@@ -254,7 +253,7 @@ pub fn Session.answer(edit self, call: Call<V>, answer: Answer) fails Refusal {
 
   number = @tree.runs.position(call) else fail :not_recorded
   @search.answer(number, answer)
-  verdict = search.verdict_of(answer)
+  verdict = verdict_of(answer)
   @changes.push(Change { number, verdict })
   @history = proof_only(@history + [Entry { call, verdict }])
 }
@@ -494,7 +493,7 @@ fn Session.doubt(self, number: Size) -> Doubt<V> {
 
 // The claims above are written in these terms, which are never compiled.
 
-pub type Mark = search.Mark
+pub type Mark = knowledge.Mark
 pub type Node<V: Key + Copy + Owned> = recording.Node<V>
 
 // What is known about a call, or none if it isn't in the recording.
@@ -608,8 +607,7 @@ pub proof fn blame_is_deserved<V: Key + Copy + Owned>(
 pub proof fn entries_count<V: Key + Copy + Owned>(session: Session<V>) {
   claim every call: Call<V> {
     if session.mark(call) is some(mark) {
-      mark
-        == search.mark_of(session.is_outermost(call), session.trusts(call), session.verdict(call))
+      mark == mark_of(session.is_outermost(call), session.trusts(call), session.verdict(call))
     }
   }
 }
