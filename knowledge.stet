@@ -48,6 +48,6 @@ pub spec fn reaches(callees: [List<Size>], marks: [Mark], from: Int, to: Int) ->
   if not (0 <= to <= from and from < marks.size and from < callees.size) { return false }
   to == from
     or (marks[to] != :answered(:yes) and any caller in to + 1..from + 1 {
-      callees[caller].any(callee => callee == to) and reaches(callees, marks, from, caller)
+      makes(callees, caller, to) and reaches(callees, marks, from, caller)
     })
 }

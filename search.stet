@@ -97,10 +97,7 @@ pub fn Search.new(
   root: Size,
 ) -> Search {
   require is_trusted.size == callees.size and verdicts.size == callees.size and root < callees.size
-  require every call in 0..callees.size {
-    every callee in callees[call] { callee < call }
-  }
-
+  proved require is_ordered(callees)
   claim result.callees == old callees and result.root == root and result.share == half
   claim result.is_trusted == old is_trusted and result.verdicts == old verdicts
   claim result.has_carried_no == result.verdicts.has(some(:no)) and not result.has_trusted_a_no
@@ -241,7 +238,7 @@ pub fn Search.grounds(self) -> List<Size> {
   for caller, is_in_play in @calls_in_play(lead) {
     invariant every call in 0..@marks.size {
       is_made[call] == any done in 0..caller {
-        reaches(@callees, @marks, lead, done) and @callees[done].any(callee => callee == call)
+        reaches(@callees, @marks, lead, done) and makes(@callees, done, call)
       }
     }
 
@@ -659,7 +656,7 @@ pub spec fn is_ground(callees: [List<Size>], marks: [Mark], root: Size, call: In
   lead = lead_of(callees, marks, root)
   if call == lead { return call != root }
   marks.get(call) == :answered(:yes) and any caller in 0..callees.size {
-    reaches(callees, marks, lead, caller) and callees[caller].any(callee => callee == call)
+    reaches(callees, marks, lead, caller) and makes(callees, caller, call)
   }
 }
 

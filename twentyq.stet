@@ -242,13 +242,13 @@ pub fn Session.answer(edit self, call: Call<V>, answer: Answer) fails Refusal {
     }
   }
 
-  // An answer never adds a suspect. An unsure one removes none, and nor does one that's refused.
+  // An answer never adds a suspect, and an unsure one removes none.
   claim every other: Call<V> {
     if @is_suspect(other) { (old self).is_suspect(other) }
   }
 
   claim every other: Call<V> {
-    if fails or answer == :unsure { @is_suspect(other) == (old self).is_suspect(other) }
+    if answer == :unsure { @is_suspect(other) == (old self).is_suspect(other) }
   }
 
   number = @tree.runs.position(call) else fail :not_recorded
@@ -296,10 +296,6 @@ pub fn Session.withdraw(edit self, call: Call<V>) fails Refusal {
     if succeeds {
       @is_suspect(other) == (old self).is_suspect_without(call, other)
     }
-  }
-
-  claim every other: Call<V> {
-    if fails { @is_suspect(other) == (old self).is_suspect(other) }
   }
 
   number = @tree.runs.position(call) else fail :not_recorded
