@@ -507,7 +507,12 @@ pub fn Search.answer(edit self, call: Size, answer: Answer) fails Refusal {
   proof answer_narrows(@callees, old @marks, @marks, @root, call)
   proof only_yes_and_no_matter(@callees, old @marks, @marks, @root)
   proof only_yes_and_no_matter(@callees, old @marks, @marks.with_item_at(call, :unasked), @root)
-  @shortcuts.reopen(@callees, @marks, in_play)
+
+  // Only an answer can close a shortcut, since a withdrawal or new trust confirms nothing. Any
+  // answer will do to catch up on those that a notebook closed, or that a withdrawal brought back
+  // into play. The calls that were in play before it include all that are now, and finding just
+  // those would take a sweep without the detours.
+  @shortcuts.add_detours(@callees, @marks, in_play)
   @share = if answer == :unsure { @share.next(@count_after_unsure(in_play)) } else { half }
 }
 

@@ -7,7 +7,11 @@ import ./knowledge { Mark, is_ordered, makes, reaches }
 part proofs/shortcuts
 
 // A call with no more direct calls than this is quicker to sweep than to look up.
-const few_callees = 32
+const most_callees_without_shortcut = 32
+
+// A relay with no more direct calls than this may be a wrapper around the call that reads the
+// table, so the calls that it makes are tried as relays too. One with more is taken to be a reader.
+const most_callees_of_wrapper = 32
 
 // These keep the work of finding a shortcut in proportion to the caller's direct calls. For each of
 // those, it looks at a few calls at or beneath it, and can read a few of other calls' callees.
@@ -18,6 +22,8 @@ const reads_per_callee = 4
 // caller, and include the calls on the way down to them.
 data Shortcut { kept: List<Size>, relays: List<Size> }
 
+// A sweep that stops at confirmed calls might not get to a confirmed relay's callees, so a yes for
+// any relay closes the shortcut.
 fn Shortcut.is_open(self, marks: [Mark]) -> Bool {
   proved require every relay in @relays { relay < marks.size }
 
@@ -33,8 +39,10 @@ pub fn Shortcuts.new(callees: [List<Size>]) -> Shortcuts {
 
   var usual = Map<Size, Shortcut>(), is_relayed = List.filled(callees.size, false)
   for caller, own in callees {
-    if own.size <= few_callees { continue }
-    if find(callees, caller, edit is_relayed, _ => true) is some(found) { usual[caller] = found }
+    if own.size <= most_callees_without_shortcut { continue }
+    if find_shortcut(callees, caller, edit is_relayed, _ => true) is some(found) {
+      usual[caller] = found
+    }
   }
 
   Shortcuts { usual, detours: Map() }
@@ -45,7 +53,10 @@ pub fn Shortcuts.through_confirmed(self, callees: [List<Size>], caller: Size) ->
   proved require @are_for(callees), caller < callees.size
   claim every call in result { makes(callees, caller, call) }
 
-  if callees[caller].size > few_callees and @usual.get(caller) is some(usual) { return usual.kept }
+  if callees[caller].size > most_callees_without_shortcut and @usual.get(caller) is some(usual) {
+    return usual.kept
+  }
+
   callees[caller]
 }
 
@@ -65,7 +76,7 @@ pub fn Shortcuts.around_confirmed(
     }
   }
 
-  shortcut = @open(callees, marks, caller) else return callees[caller]
+  shortcut = @usable_shortcut(callees, marks, caller) else return callees[caller]
   prove every relay in shortcut.relays { reaches(callees, marks, caller, relay) } by {
     relay_is_reached(callees, marks, caller, shortcut, relay)
   }
@@ -73,39 +84,47 @@ pub fn Shortcuts.around_confirmed(
   shortcut.kept
 }
 
-fn Shortcuts.open(self, callees: [List<Size>], marks: [Mark], caller: Size) -> read Shortcut? {
+// The caller's usual shortcut if that's open, or else its detour if that is.
+fn Shortcuts.usable_shortcut(
+  self,
+  callees: [List<Size>],
+  marks: [Mark],
+  caller: Size,
+) -> read Shortcut? {
   proved require @are_for(callees), caller < callees.size, marks.size == callees.size
   claim if result is some(shortcut) {
     shortcut.is_for(callees, caller)
       and every relay in shortcut.relays { marks[relay] != :answered(:yes) }
   }
 
-  if callees[caller].size <= few_callees { return none }
+  if callees[caller].size <= most_callees_without_shortcut { return none }
   usual = try @usual.get(caller)
   if usual.is_open(marks) { return usual }
   detour = try @detours.get(caller)
   if detour.is_open(marks) { detour } else { none }
 }
 
-// Finds a detour for each call in play whose shortcuts are closed.
-pub fn Shortcuts.reopen(edit self, callees: [List<Size>], marks: [Mark], in_play: [Bool]) {
+// Finds a detour for each call in play whose shortcuts are closed. Until it has one, a call is
+// swept in full, so calling this late, or with too many or too few calls in play, costs only time.
+pub fn Shortcuts.add_detours(edit self, callees: [List<Size>], marks: [Mark], in_play: [Bool]) {
   proved require @are_for(callees), is_ordered(callees)
   proved require marks.size == callees.size, in_play.size == callees.size
   claim @are_for(callees)
 
   var is_relayed = List.filled(callees.size, false)
   for caller, _ in @usual {
-    if not in_play[caller] or @open(callees, marks, caller) is not none { continue }
+    if not in_play[caller] or @usable_shortcut(callees, marks, caller) is not none { continue }
 
     // One that skips nothing can't be closed, so a search that fails isn't repeated.
-    found = find(callees, caller, edit is_relayed, call => marks[call] is not :answered(:yes))
+    found =
+      find_shortcut(callees, caller, edit is_relayed, call => marks[call] is not :answered(:yes))
     @detours[caller] = found else Shortcut { kept: callees[caller], relays: [] }
   }
 }
 
 // Looks for a shortcut that at least halves the work of sweeping `caller`. `is_relayed` is
 // scratch space, which is passed in because it's as long as the whole list of calls.
-fn find(
+fn find_shortcut(
   callees: [List<Size>],
   caller: Size,
   edit is_relayed: [Bool],
@@ -128,7 +147,7 @@ fn find(
     for at in 0..calls_looked_at {
       invariant are_relays(callees, caller, relays)
         and are_relayed(callees, own, relays, is_relayed)
-      invariant every call in nearby { is_next(callees, caller, relays, call) }
+      invariant every call in nearby { is_beneath_by_relays(callees, caller, relays, call) }
 
       call = nearby.get(at) else break
       made = callees[call]
@@ -136,9 +155,7 @@ fn find(
       relays.push(call)
       reads_left -= made.size
       for relayed in made { is_relayed[relayed] = true }
-
-      // This may be a wrapper around the call that reads the table.
-      if made.size <= few_callees { nearby.extend(made) }
+      if made.size <= most_callees_of_wrapper { nearby.extend(made) }
     }
   }
 
@@ -149,13 +166,18 @@ fn find(
 // The claims above are written in these terms, which are never compiled.
 
 // Whether `call` returned before `caller`, and was made by it or by one of `relays`.
-spec fn is_next(callees: [List<Size>], caller: Int, relays: [Size], call: Int) -> Bool {
+spec fn is_beneath_by_relays(
+  callees: [List<Size>],
+  caller: Int,
+  relays: [Size],
+  call: Int,
+) -> Bool {
   call < caller
     and (makes(callees, caller, call) or any relay in relays { makes(callees, relay, call) })
 }
 
 spec fn are_relays(callees: [List<Size>], caller: Int, relays: [Size]) -> Bool {
-  every relay in relays { is_next(callees, caller, relays, relay) }
+  every relay in relays { is_beneath_by_relays(callees, caller, relays, relay) }
 }
 
 spec fn Shortcut.is_for(self, callees: [List<Size>], caller: Int) -> Bool {
