@@ -3,6 +3,7 @@
 // does.
 
 import ./knowledge { Answer, Mark, Verdict, is_ordered, makes, mark_of, reaches, verdict_of }
+import ./series { Series, Share }
 import ./shortcuts { Shortcuts }
 
 part proofs/search
@@ -23,34 +24,6 @@ Refusal is Shown {
 
 pub type Move = ask(Size) | blame(Size) | undecided(Size)
 
-// The part of the suspects that a question should have at or beneath it. A half can come after an
-// unsure too, since the series starts over.
-data Share { numerator: Size, denominator: Size, is_after_unsure: Bool }
-  where 0 < numerator < denominator
-
-const half = Share { numerator: 1, denominator: 2, is_after_unsure: false }
-
-// The share that follows an "unsure". The series is a half, a quarter, three quarters, an eighth,
-// seven eighths and so on, and starts over where the next small share is less than one suspect.
-fn Share.next(self, suspects: Size) -> Share {
-  (numerator, denominator) = if @numerator < @denominator - 1 {
-    (@denominator - 1, @denominator)
-  } else if suspects < 2 * @denominator {
-    (1, 2)
-  } else {
-    (1, 2 * @denominator)
-  }
-
-  Share { numerator, denominator, is_after_unsure: true }
-}
-
-// Gives this share of `total` in quarters. One that falls between two halves is put midway between
-// them, so the same whole numbers are nearest to it, and the rounding makes no new tie.
-fn Share.in_quarters(self, total: Size) -> Int {
-  halves = 2 * i128(total) * @numerator
-  2 * Int(halves / @denominator) + if halves % @denominator == 0 { 0 } else { 1 }
-}
-
 // `callees[call]` has the direct calls of `call`. `root` is the outermost call.
 pub type Search {
   pub readonly callees: List<List<Size>>,
@@ -61,7 +34,7 @@ pub type Search {
   pub readonly has_carried_no: Bool,
   // Whether a call was ever trusted after it got a no. Only proofs keep this.
   pub readonly has_trusted_a_no: ProofOnly<Bool> = proof_only(false),
-  share: Share = half,
+  series: Series = :not_begun,
   shortcuts: Shortcuts,
 }
   claim @marks.size == @callees.size and @root < @marks.size and @marks[@root] == :answered(:no)
@@ -98,7 +71,7 @@ pub fn Search.new(
 ) -> Search {
   require is_trusted.size == callees.size and verdicts.size == callees.size and root < callees.size
   proved require is_ordered(callees)
-  claim result.callees == old callees and result.root == root and result.share == half
+  claim result.callees == old callees and result.root == root and result.series == :not_begun
   claim result.is_trusted == old is_trusted and result.verdicts == old verdicts
   claim result.has_carried_no == result.verdicts.has(some(:no)) and not result.has_trusted_a_no
 
@@ -121,7 +94,7 @@ pub fn Search.new(
 pub fn Search.resume_series(edit self, order: [Size]) {
   require every call in order { call < @marks.size }
   claim @verdicts == old @verdicts and @marks == old @marks
-  claim if ends_unsure(self, order) { @share.is_after_unsure } else { @share == old @share }
+  claim if ends_unsure(self, order) { @series is :under_way(_) } else { @series == old @series }
 
   last = order.find_last_where(call => call != @root and @verdicts[call] != :unsure) else -1
   unsures = order[last + 1..]
@@ -130,7 +103,9 @@ pub fn Search.resume_series(edit self, order: [Size]) {
   in_play = @calls_in_play(@lead())
   suspects = @count_after_unsure(in_play)
   for call in unsures {
-    if in_play[call] and @marks[call] == :answered(:unsure) { @share = @share.next(suspects) }
+    if in_play[call] and @marks[call] == :answered(:unsure) {
+      @series = @series.after_unsure(suspects)
+    }
   }
 }
 
@@ -334,7 +309,7 @@ fn Search.weights(self, first: Size, lead: Size, in_play: [Bool]) -> List<Int> {
   require lead < @marks.size, in_play.size == @marks.size
   claim result.size == @marks.size and every weight in result { 0 <= weight <= @marks.size }
 
-  var is_counted = @left_out(first, lead, in_play, @share.is_after_unsure)
+  var is_counted = @left_out(first, lead, in_play, @series is :under_way(_))
   depths = @depths(first, lead, in_play, is_left_out: is_counted)
   var weights = List.filled(in_play.size, 0)
 
@@ -392,14 +367,14 @@ fn Search.best_question(self, lead: Size, in_play: [Bool]) -> Size? {
     counts = @weights(from, lead, in_play)
     every other in 0..@marks.size {
       if in_play[other] and @marks[other] == :unasked {
-        is_asked_first(@share, counts, counts[lead], call, other)
+        is_asked_first(@series.share(), counts, counts[lead], call, other)
       }
     }
   }
 
   first = try in_play.find(true)
   weights = @weights(first, lead, in_play)
-  aim = @share.in_quarters(weights[lead])
+  aim = @series.share().in_quarters(weights[lead])
   farthest = Int.max_value()
   var best: Size? = none, nearest = farthest
   for call in first..in_play.size {
@@ -413,13 +388,19 @@ fn Search.best_question(self, lead: Size, in_play: [Bool]) -> Size? {
 
     invariant every other in 0..call {
       if in_play[other] and @marks[other] == :unasked {
-        best is some(chosen) and is_asked_first(@share, weights, weights[lead], chosen, other)
+        best is some(chosen)
+          and is_asked_first(@series.share(), weights, weights[lead], chosen, other)
       }
     }
 
     if not in_play[call] or @marks[call] != :unasked { continue }
     distance = if weights[call] == 0 { farthest } else { (4 * weights[call] - aim).abs() }
-    proof quarters_keep_order(@share, weights[lead], weights[call], weights[best else call])
+    proof quarters_keep_order(
+      @series.share(),
+      weights[lead],
+      weights[call],
+      weights[best else call],
+    )
     if distance < nearest or nearest == farthest {
       best = call
       nearest = distance
@@ -479,7 +460,7 @@ pub fn Search.answer(edit self, call: Size, answer: Answer) fails Refusal {
     @verdicts == (old @verdicts).with_item_at(call, verdict_of(answer))
   }
 
-  claim if fails { identical(self, old self) } else { answer == :unsure or @share == half }
+  claim if fails { identical(self, old self) } else { answer == :unsure or @series == :not_begun }
 
   // An answer never adds a suspect, and an unsure one removes none.
   claim every other in 0..@marks.size {
@@ -513,7 +494,11 @@ pub fn Search.answer(edit self, call: Size, answer: Answer) fails Refusal {
   // into play. The calls that were in play before it include all that are now, and finding just
   // those would take a sweep without the detours.
   @shortcuts.add_detours(@callees, @marks, in_play)
-  @share = if answer == :unsure { @share.next(@count_after_unsure(in_play)) } else { half }
+  @series = if answer == :unsure {
+    @series.after_unsure(@count_after_unsure(in_play))
+  } else {
+    :not_begun
+  }
 }
 
 // The call doesn't go back to being unasked, since nothing is asked about twice.
@@ -534,7 +519,7 @@ pub fn Search.withdraw(edit self, call: Size) fails Refusal {
     @verdicts == (old @verdicts).with_item_at(call, some(:withdrawn))
   }
 
-  claim if fails { identical(self, old self) } else { @share == half }
+  claim if fails { identical(self, old self) } else { @series == :not_begun }
 
   // A suspect is lost only if its no outweighed trust, or the search goes to a no that was waiting.
   // Neither can happen unless a no was carried, or a call was trusted after its no.
@@ -556,7 +541,7 @@ pub fn Search.withdraw(edit self, call: Size) fails Refusal {
   if call == @root or @verdicts[call] is not some(:yes | :no | :unsure) { fail :not_answered }
   @verdicts[call] = :withdrawn
   @marks[call] = if @is_trusted[call] { :trusted } else { :withdrawn }
-  @share = half
+  @series = :not_begun
   proof knowing_less_keeps_suspects(@callees, @marks, old @marks, @root)
   proof only_yes_and_no_matter(@callees, @marks, never_given, @root)
 }
@@ -572,7 +557,7 @@ pub fn Search.trust(edit self, is_named: [Bool]) {
     @is_trusted[call] == ((old @is_trusted)[call] or is_named[call])
   }
 
-  claim if is_new { @share == half } else { identical(self, old self) }
+  claim if is_new { @series == :not_begun } else { identical(self, old self) }
   claim @has_trusted_a_no
     == (old @has_trusted_a_no or any call in 0..is_named.size {
       is_named[call] and not (old @is_trusted)[call] and @verdicts[call] == :no
@@ -595,7 +580,7 @@ pub fn Search.trust(edit self, is_named: [Bool]) {
     if not is_named[call] or @is_trusted[call] { continue }
     @is_trusted[call] = true
     @marks[call] = mark_of(call == @root, true, @verdicts[call])
-    @share = half
+    @series = :not_begun
   }
 
   proof knowing_less_keeps_ways(@callees, @marks, old @marks)
