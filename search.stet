@@ -1,9 +1,10 @@
-// The search itself, on numbered calls. It works out the suspects from what is known about each
-// call, so they don't depend on the order of the answers. Only the share that a question aims at
-// does.
+// The search itself, on numbered calls: which are suspects, and when one is blamed. It works those
+// out from what is known about each call, so they don't depend on the order of the answers. It
+// leaves the choice among the unasked suspects to estimate.stet.
 
+import ./estimate { Estimate }
 import ./knowledge { Answer, Mark, Verdict, is_ordered, makes, mark_of, reaches, verdict_of }
-import ./series { Series, Share }
+import ./series { Series }
 import ./shortcuts { Shortcuts }
 
 part proofs/search
@@ -100,8 +101,9 @@ pub fn Search.resume_series(edit self, order: [Size]) {
   unsures = order[last + 1..]
   if unsures.is_empty() { return }
 
-  in_play = @calls_in_play(@lead())
-  suspects = @count_after_unsure(in_play)
+  lead = @lead()
+  in_play = @calls_in_play(lead)
+  suspects = @estimate(lead, in_play).total_after_unsure()
   for call in unsures {
     if in_play[call] and @marks[call] == :answered(:unsure) {
       @series = @series.after_unsure(suspects)
@@ -128,14 +130,6 @@ fn Search.lead(self) -> Size {
   @root
 }
 
-// Leaves out some of the direct calls that are also made by a call that `caller` reaches. That one
-// is at least as deep and returned first, so they wouldn't be counted under `caller` anyway.
-fn Search.callees_to_follow(self, caller: Size) -> [Size] {
-  require caller < @marks.size
-
-  @shortcuts.around_confirmed(@callees, @marks, caller)
-}
-
 // Says of each call whether `lead` reaches it without passing through a confirmed call. The
 // search passes through trusted calls, since those may call back into code that isn't trusted.
 fn Search.calls_in_play(self, lead: Size) -> List<Bool> {
@@ -153,7 +147,7 @@ fn Search.calls_in_play(self, lead: Size) -> List<Bool> {
 
     if not in_play[caller] { continue }
     spec before = in_play
-    followed = @callees_to_follow(caller)
+    followed = @shortcuts.around_confirmed(@callees, @marks, caller)
     for at, callee in followed {
       invariant every call in 0..@marks.size {
         in_play[call]
@@ -230,184 +224,10 @@ pub fn Search.grounds(self) -> List<Size> {
   grounds
 }
 
-// A yes usually means that the calls beneath it are right too. But a no should halve the search, so
-// after two for each halving, right calls may be hiding wrong ones, and that guess could cost a
-// question a call. Doing without it can cost as much, so from then on it has every other turn.
-fn Search.is_guessing(self) -> Bool {
-  @marks.count(mark => mark is :answered(:no)) <= 2 * @marks.size.bit_width()
-    or @marks.count(mark => mark is :answered(_)) % 2 == 1
-}
+fn Search.estimate(self, lead: Size, in_play: [Bool]) -> Estimate {
+  proved require lead < @marks.size, in_play.size == @marks.size
 
-// Says of each call from `first` up whether it's beneath a confirmed call that returned before the
-// lead. A later one is no guide, since it may have the lead itself beneath it.
-fn Search.probably_right(self, first: Size, lead: Size) -> List<Bool> {
-  require lead < @marks.size
-  claim result.size == @marks.size
-
-  var is_beneath = List.filled(@marks.size, false)
-  if not @is_guessing() { return is_beneath }
-  for caller in reverse first..lead {
-    if is_beneath[caller] or @marks[caller] is :answered(:yes) {
-      for callee in @shortcuts.through_confirmed(@callees, caller) { is_beneath[callee] = true }
-    }
-  }
-
-  is_beneath
-}
-
-// Says of each call whether it's left out of the counts. One that's probably right is, or a yes
-// would hardly narrow the search where calls are shared. But once only those are left to ask about,
-// an unsure brings them back, since no share could pick among them.
-fn Search.left_out(
-  self,
-  first: Size,
-  lead: Size,
-  in_play: [Bool],
-  is_after_unsure: Bool,
-) -> List<Bool> {
-  require lead < @marks.size, in_play.size == @marks.size
-  claim result.size == @marks.size
-
-  is_beneath = @probably_right(first, lead)
-  if not is_after_unsure { return is_beneath }
-  for call in first..lead {
-    if in_play[call] and @marks[call] is :unasked and not is_beneath[call] { return is_beneath }
-  }
-
-  List.filled(@marks.size, false)
-}
-
-// A call's callees are deeper than it is only if it can be asked about. Otherwise a way through
-// trusted calls, which no question can cut, would take a recursion apart call by call.
-fn Search.depth_added(self, call: Size) -> Int {
-  require call < @marks.size
-
-  if @marks[call] is :unasked { 1 } else { 0 }
-}
-
-// Gives the most unasked calls on any way from the lead down to each call that's counted.
-fn Search.depths(self, first: Size, lead: Size, in_play: [Bool], is_left_out: [Bool]) -> List<Int> {
-  require lead < @marks.size, in_play.size == @marks.size, is_left_out.size == @marks.size
-  claim result.size == @marks.size and every depth in result { depth <= @marks.size }
-
-  var depths = List.filled(in_play.size, 0)
-  for caller in reverse first..lead + 1 {
-    invariant every call in 0..depths.size { depths[call] <= @marks.size - call }
-
-    if not in_play[caller] or is_left_out[caller] { continue }
-    below = depths[caller] + @depth_added(caller)
-    for callee in @callees_to_follow(caller) { depths[callee] = max(depths[callee], below) }
-  }
-
-  depths
-}
-
-// Counts the suspects at or beneath each call. One that has several callers is counted under the
-// deepest, so that a recursion stays in one piece whatever else uses its results. A tie goes to the
-// first to return.
-fn Search.weights(self, first: Size, lead: Size, in_play: [Bool]) -> List<Int> {
-  require lead < @marks.size, in_play.size == @marks.size
-  claim result.size == @marks.size and every weight in result { 0 <= weight <= @marks.size }
-
-  var is_counted = @left_out(first, lead, in_play, @series is :under_way(_))
-  depths = @depths(first, lead, in_play, is_left_out: is_counted)
-  var weights = List.filled(in_play.size, 0)
-
-  // No sum can overflow, since each weight passes to at most one caller.
-  spec var uncounted = weights
-  for caller in first..lead + 1 {
-    invariant are_uncounted(uncounted, weights, is_counted) and uncounted.sum() <= caller
-
-    if not in_play[caller] or is_counted[caller] { continue }
-    below = depths[caller] + @depth_added(caller)
-    var weight = if @marks[caller] == :trusted { 0 } else { 1 }
-    for callee in @callees_to_follow(caller) {
-      invariant are_uncounted(uncounted, weights, is_counted)
-      invariant 0 <= weight and uncounted.sum() + weight <= caller + 1
-
-      if is_counted[callee] or depths[callee] > below { continue }
-      weight += weights[callee]
-      is_counted[callee] = true
-      spec uncounted = uncounted.with_item_at(callee, 0)
-    }
-
-    weights[caller] = weight
-    spec uncounted = uncounted.with_item_at(caller, weight)
-  }
-
-  weights
-}
-
-// How many suspects the next question will count, if it comes after an unsure.
-fn Search.count_after_unsure(self, in_play: [Bool]) -> Size {
-  require in_play.size == @marks.size
-
-  var count = 0
-  for call, is_left_out in @left_out(0, @lead(), in_play, is_after_unsure: true) {
-    if in_play[call] and not is_left_out and @marks[call] is not :trusted { count += 1 }
-  }
-
-  count
-}
-
-// Returns the unasked suspect whose weight is nearest to the share. A tie goes to the call that
-// returned first. Calls that weigh nothing come last, from the lead down, since confirming its own
-// calls ends the search.
-fn Search.best_question(self, lead: Size, in_play: [Bool]) -> Size? {
-  require lead < @marks.size, in_play.size == @marks.size
-  claim if result is some(call) {
-    call < @marks.size and in_play[call] and @marks[call] == :unasked
-  }
-
-  claim if result is none {
-    every call in 0..@marks.size { not in_play[call] or @marks[call] != :unasked }
-  }
-
-  claim if result is some(call) and in_play.find(true) is some(from) {
-    counts = @weights(from, lead, in_play)
-    every other in 0..@marks.size {
-      if in_play[other] and @marks[other] == :unasked {
-        is_asked_first(@series.share(), counts, counts[lead], call, other)
-      }
-    }
-  }
-
-  first = try in_play.find(true)
-  weights = @weights(first, lead, in_play)
-  aim = @series.share().in_quarters(weights[lead])
-  farthest = Int.max_value()
-  var best: Size? = none, nearest = farthest
-  for call in first..in_play.size {
-    invariant if best is some(chosen) {
-      chosen < call
-        and nearest
-          == if weights[chosen] == 0 { farthest } else { (4 * weights[chosen] - aim).abs() }
-    } else {
-      nearest == farthest
-    }
-
-    invariant every other in 0..call {
-      if in_play[other] and @marks[other] == :unasked {
-        best is some(chosen)
-          and is_asked_first(@series.share(), weights, weights[lead], chosen, other)
-      }
-    }
-
-    if not in_play[call] or @marks[call] != :unasked { continue }
-    distance = if weights[call] == 0 { farthest } else { (4 * weights[call] - aim).abs() }
-    proof quarters_keep_order(
-      @series.share(),
-      weights[lead],
-      weights[call],
-      weights[best else call],
-    )
-    if distance < nearest or nearest == farthest {
-      best = call
-      nearest = distance
-    }
-  }
-
-  best
+  Estimate(@callees, @marks, @shortcuts, lead, in_play)
 }
 
 pub fn Search.next(self) -> Move {
@@ -442,7 +262,8 @@ pub fn Search.next(self) -> Move {
   }
 
   lead = @lead()
-  if @best_question(lead, @calls_in_play(lead)) is some(call) { return :ask(call) }
+  in_play = @calls_in_play(lead)
+  if @estimate(lead, in_play).best_question(@series) is some(call) { return :ask(call) }
   proof no_wrong_call_beneath(@callees, @marks, @root)
   if @suspects().all(call => call == lead) { :blame(lead) } else { :undecided(lead) }
 }
@@ -481,7 +302,8 @@ pub fn Search.answer(edit self, call: Size, answer: Answer) fails Refusal {
   }
 
   if @marks[call] is :answered(:yes | :no) { fail :already_answered }
-  in_play = @calls_in_play(@lead())
+  lead = @lead()
+  in_play = @calls_in_play(lead)
   if @marks[call] == :trusted or not in_play[call] { fail :not_a_suspect }
   @verdicts[call] = verdict_of(answer)
   @marks[call] = :answered(answer)
@@ -495,7 +317,7 @@ pub fn Search.answer(edit self, call: Size, answer: Answer) fails Refusal {
   // those would take a sweep without the detours.
   @shortcuts.add_detours(@callees, @marks, in_play)
   @series = if answer == :unsure {
-    @series.after_unsure(@count_after_unsure(in_play))
+    @series.after_unsure(@estimate(lead, in_play).total_after_unsure())
   } else {
     :not_begun
   }
@@ -588,20 +410,6 @@ pub fn Search.trust(edit self, is_named: [Bool]) {
 }
 
 // The claims above are written in these terms, which are never compiled.
-
-// How far `weight` is from a share of `total`, times the share's denominator so that it's exact.
-spec fn distance_from(share: Share, total: Int, weight: Int) -> Int {
-  (weight * share.denominator - total * share.numerator).abs()
-}
-
-// Whether `call` is `other`, or is to be asked about before it.
-spec fn is_asked_first(share: Share, weights: [Int], total: Int, call: Int, other: Int) -> Bool {
-  if not (0 <= call < weights.size and 0 <= other < weights.size) { return false }
-  if weights[other] == 0 { return weights[call] != 0 or call >= other }
-  own = distance_from(share, total, weights[call])
-  others = distance_from(share, total, weights[other])
-  weights[call] != 0 and (own < others or (own == others and call <= other))
-}
 
 // The first to return of the wrong calls that `root` reaches.
 pub spec fn lead_of(callees: [List<Size>], marks: [Mark], root: Size) -> Int {

@@ -194,23 +194,3 @@ proof fn right_beneath(search: Search, is_right: [Bool], lead: Int, call: Int) {
     if search.marks[callee] != :answered(:yes) { right_beneath(search, is_right, lead, callee) }
   }
 }
-
-// `uncounted` has the weight of each call that no caller has counted yet.
-spec fn are_uncounted(uncounted: [Int], weights: [Int], is_counted: [Bool]) -> Bool {
-  uncounted.size == weights.size
-    and is_counted.size == weights.size
-    and every call in 0..weights.size {
-      uncounted[call] >= 0 and (is_counted[call] or uncounted[call] == weights[call])
-    }
-}
-
-// Rounding the aim doesn't change which of two weights is nearer to it, or whether they tie.
-proof fn quarters_keep_order(share: Share, total: Size, a: Int, b: Int) {
-  spec aim = share.in_quarters(total)
-  claim ((4 * a - aim).abs() < (4 * b - aim).abs())
-    == (distance_from(share, total, a) < distance_from(share, total, b))
-  claim ((4 * a - aim).abs() == (4 * b - aim).abs())
-    == (distance_from(share, total, a) == distance_from(share, total, b))
-
-  prove (aim < 2 * (a + b)) == (2 * total * share.numerator < (a + b) * share.denominator)
-}
