@@ -11,12 +11,28 @@ import ./shortcuts { Shortcuts }
 
 part proofs/estimate
 
+// Whether any call has more than one caller. If none has, an estimate can skip two of its sweeps.
+pub fn is_any_shared(callees: [List<Size>]) -> Bool {
+  proved require is_ordered(callees)
+
+  var has_caller = List.filled(callees.size, false)
+  for own in callees {
+    for callee in own {
+      if has_caller[callee] { return true }
+      has_caller[callee] = true
+    }
+  }
+
+  false
+}
+
 // A search, as it stands for one question. `lead` is the no that it follows, and `in_play` says of
 // each call whether the lead reaches it without passing through a confirmed call.
 pub type Estimate {
   callees: [List<Size>],
   pub readonly marks: [Mark],
   shortcuts: read Shortcuts,
+  has_shared_calls: Bool,
   lead: Size,
   pub readonly in_play: [Bool],
   // A call can only reach those that returned before it, so nothing that's known of the calls
@@ -31,6 +47,7 @@ pub fn Estimate.new(
   callees: [List<Size>],
   marks: [Mark],
   shortcuts: Shortcuts,
+  has_shared_calls: Bool,
   lead: Size,
   in_play: [Bool],
 ) -> Estimate {
@@ -38,7 +55,7 @@ pub fn Estimate.new(
   proved require is_ordered(callees), shortcuts.are_for(callees)
 
   first_in_play = in_play.find(true) else in_play.size
-  Estimate { callees, marks, shortcuts, lead, in_play, first_in_play }
+  Estimate { callees, marks, shortcuts, has_shared_calls, lead, in_play, first_in_play }
 }
 
 // A yes usually means that the calls beneath it are right too. But a no should halve the search, so
@@ -57,8 +74,9 @@ fn Estimate.is_guessing(self) -> Bool {
 fn Estimate.usually_counted(self) -> List<Bool> {
   claim result.size == @marks.size
 
+  // Only a shared call can be both in play and beneath a confirmed one.
   var is_counted = copy @in_play
-  if not @is_guessing() { return is_counted }
+  if not @has_shared_calls or not @is_guessing() { return is_counted }
   var is_beneath = List.filled(@marks.size, false)
   for caller in reverse @first_in_play..@lead {
     if not is_beneath[caller] and @marks[caller] is not :answered(:yes) { continue }
@@ -122,12 +140,14 @@ fn Estimate.depth_added(self, call: Size) -> Int {
   if @marks[call] is :unasked { 1 } else { 0 }
 }
 
-// Gives the most unasked calls on any way from the lead down to each call that's counted.
+// Gives the most unasked calls on any way from the lead down to each call that's counted. Depths
+// only choose among a shared call's callers, so if there's no such call, they're all left at 0.
 fn Estimate.depths(self, is_counted: [Bool]) -> List<Int> {
   require is_counted.size == @marks.size
   claim result.size == @marks.size and every depth in result { depth <= @marks.size }
 
   var depths = List.filled(@marks.size, 0)
+  if not @has_shared_calls { return depths }
   for caller in reverse @first_in_play..@lead + 1 {
     invariant every call in 0..depths.size { depths[call] <= @marks.size - call }
 

@@ -2,7 +2,7 @@
 // out from what is known about each call, so they don't depend on the order of the answers. It
 // leaves the choice among the unasked suspects to estimate.stet.
 
-import ./estimate { Estimate }
+import ./estimate { Estimate, is_any_shared }
 import ./knowledge { Answer, Mark, Verdict, is_ordered, makes, mark_of, reaches, verdict_of }
 import ./series { Series }
 import ./shortcuts { Shortcuts }
@@ -37,6 +37,7 @@ pub type Search {
   pub readonly has_trusted_a_no: ProofOnly<Bool> = proof_only(false),
   series: Series = :not_begun,
   shortcuts: Shortcuts,
+  has_shared_calls: Bool,
 }
   claim @marks.size == @callees.size and @root < @marks.size and @marks[@root] == :answered(:no)
   claim is_ordered(@callees)
@@ -81,6 +82,7 @@ pub fn Search.new(
   has_carried_no = verdicts.has(some(:no))
   Search {
     shortcuts: Shortcuts(callees),
+    has_shared_calls: is_any_shared(callees),
     callees,
     is_trusted,
     verdicts,
@@ -227,7 +229,7 @@ pub fn Search.grounds(self) -> List<Size> {
 fn Search.estimate(self, lead: Size, in_play: [Bool]) -> Estimate {
   proved require lead < @marks.size, in_play.size == @marks.size
 
-  Estimate(@callees, @marks, @shortcuts, lead, in_play)
+  Estimate(@callees, @marks, @shortcuts, @has_shared_calls, lead, in_play)
 }
 
 pub fn Search.next(self) -> Move {

@@ -406,3 +406,28 @@ test "shortcuts change no suspect and no question, whatever is answered, withdra
     }
   }
 }
+
+test "where no call is shared, skipping the sweeps for shared calls changes no question" (
+  seed: Int,
+) {
+  var rng = random.new(seed), callees = List<List<Size>>(), without_caller = List<Size>()
+  for call in 0..80 {
+    callees.push(without_caller.split_off(max(without_caller.size - rng.below(4), 0)))
+    without_caller.push(call)
+  }
+
+  callees.push(without_caller)
+  trusted = List.filled_by(rng.below(20), _ => rng.below(callees.size))
+  carried = List.filled_by(rng.below(8), _ => (rng.below(callees.size), Verdict.all[rng.below(4)]))
+  var quick = search_of(callees, trusted, carried)
+  var plain = Search { ..quick, has_shared_calls: true }
+  expect not quick.has_shared_calls
+  while plain.next() is :ask(call) {
+    expect quick.next() == :ask(call)
+    answer = [Answer.yes, :yes, :unsure, :unsure, :unsure, :no][rng.below(6)]
+    quick.answer(call, answer)
+    plain.answer(call, answer)
+  }
+
+  expect quick.next() == plain.next()
+}

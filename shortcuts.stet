@@ -61,7 +61,7 @@ pub fn Shortcuts.through_confirmed(self, callees: [List<Size>], caller: Size) ->
 }
 
 // The direct calls to follow in a sweep that stops at confirmed calls.
-pub fn Shortcuts.around_confirmed(
+pub inline fn Shortcuts.around_confirmed(
   self,
   callees: [List<Size>],
   marks: [Mark],
@@ -76,6 +76,8 @@ pub fn Shortcuts.around_confirmed(
     }
   }
 
+  // Most calls end here, in every sweep, so this test comes before any call that isn't inlined.
+  if callees[caller].size <= most_callees_without_shortcut { return callees[caller] }
   shortcut = @usable_shortcut(callees, marks, caller) else return callees[caller]
   prove every relay in shortcut.relays { reaches(callees, marks, caller, relay) } by {
     relay_is_reached(callees, marks, caller, shortcut, relay)
@@ -97,7 +99,6 @@ fn Shortcuts.usable_shortcut(
       and every relay in shortcut.relays { marks[relay] != :answered(:yes) }
   }
 
-  if callees[caller].size <= most_callees_without_shortcut { return none }
   usual = try @usual.get(caller)
   if usual.is_open(marks) { return usual }
   detour = try @detours.get(caller)
@@ -111,6 +112,7 @@ pub fn Shortcuts.add_detours(edit self, callees: [List<Size>], marks: [Mark], in
   proved require marks.size == callees.size, in_play.size == callees.size
   claim @are_for(callees)
 
+  if @usual.is_empty() { return }
   var is_relayed = List.filled(callees.size, false)
   for caller, _ in @usual {
     if not in_play[caller] or @usable_shortcut(callees, marks, caller) is not none { continue }
