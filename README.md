@@ -1,13 +1,30 @@
 # twentyq
 
-Twenty Questions for a Bug: a Stet package that finds the faulty call in a recorded computation.
+This Stet package helps you find a bug when a wrong result has come out of thousands of nested
+calls. You record the calls, and it asks you whether some of their results are right. Each question
+aims to halve the search, so about 20 can be enough for a million calls. It ends by naming a call
+that returned a wrong result although the calls that it made were right. The bug is in that call's
+function.
 
-You record the tree of calls behind a wrong result, and name the functions that you trust. It asks
-whether particular results are right, and a person or a reference implementation answers yes, no or
-unsure. It ends by naming a call that returned a wrong result although its own calls were right.
+## Running a hunt
+A hunt has three steps.
 
-## Using it
-Add it to your program with `stet add PATH/TO/twentyq local/twentyq`.
+1. **Record the computation.** Call `enter` with a function's name and arguments as it starts, and
+   `leave` with its result as it returns.
+2. **Start a session** with the recording, and name any functions that you trust. The session takes
+   the outermost call to be wrong.
+3. **Answer its questions** with yes, no or unsure. The function that answers is called the judge.
+   It can ask a person, or compare each result with that of a reference implementation.
+
+To try it, make a project, add the package, and delete the sample code that you won't need:
+
+```sh
+stet new hunt tool
+cd hunt
+stet add PATH/TO/twentyq local/twentyq
+rm src/rules.stet src/main.tests test/run.sh
+```
+Then replace src/main.stet with this program, whose `factorial` has a bug for 7.
 
 ```stet
 import local/twentyq { Recording, Session }
@@ -42,8 +59,19 @@ fn main() {
   }
 }
 ```
-That prints `The fault is in factorial(7) = 5000`.
+`stet run` prints this:
 
+```text
+The fault is in factorial(7) = 5000
+```
+To answer the questions yourself, try the demo in this package's folder. It hunts for the bug in a
+merge sort, and lets you undo an answer.
+
+    stet build demo/main.stet -o tmp/demo
+    tmp/demo         # You answer.
+    tmp/demo auto    # A reference sort answers.
+
+## Recording
 Arguments and results can be of any type that can be a Map's key, such as Text or a variant of your
 own. A float can't, so record its `bits()` or its text. If you already have a tree or a log, walk
 it, and call `enter` before each call's own calls and `leave` after them.
@@ -60,6 +88,11 @@ can be blamed with no warning:
   call, and only the first to return is searched. Say that in a graph walk, `reaches("a")` meets
   itself again, already visited, and both return false. Without the visited set, the inner call
   stands for the outer one, and is blamed with no question.
+
+## Using a session
+A call is *confirmed* once you've said yes to it. The *suspects* are the calls that could still be
+blamed, and a call that your answers have ruled out is *cleared*. A call's *direct calls* are those
+that it made itself.
 
 | Call | What it does |
 |-|-|
@@ -79,14 +112,9 @@ that's nowhere in the recording is ignored. Trusting a function doesn't cover th
 makes, so a faulty function that's passed to a trusted `map` is still found. To trust a whole
 library, name its helpers too.
 
-A conclusion is `:blamed(fault)`, with the call, its position and its direct calls. Or it's
-`:undecided(doubt)`, with the unsure and withdrawn calls that you'd have to settle to go on.
-
-demo/main.stet lets you hunt for the bug in a merge sort, with undo:
-
-    stet build demo/main.stet -o tmp/demo
-    tmp/demo         # You answer.
-    tmp/demo auto    # A reference sort answers.
+A hunt ends in one of two conclusions. `:blamed(fault)` gives the faulty call, its position and its
+direct calls. `:undecided(doubt)` gives a call that's wrong, and the unsure and withdrawn calls
+beneath it that you'd have to settle to go on.
 
 ## Trusting a function in the middle of a hunt
 Call `session.trust("pad")` at any time, even after a conclusion. From then on `pad` is trusted like
@@ -113,8 +141,15 @@ that's in your notebook.
 a stale answer can get the wrong call blamed. Delete that function's entries, and those of any
 caller whose right results change with it.
 
-This program keeps its notebook as text, in notebook.json. If your values have a type of your own,
-give it the line `Value is Json`.
+The program below keeps its notebook as text, in notebook.json. Set up a project as for the first
+example, and let it edit that file by making the `limits` block in its package.stet read like this:
+
+```text
+limits src/main.stet
+  may read args
+  may edit notebook.json
+```
+Then put this in src/main.stet:
 
 ```stet
 import io
@@ -158,6 +193,8 @@ Is square(3) = 6 right?
 The fault is in square(3) = 6
   on the grounds square(3) = 6: no
 ```
+If your values have a type of your own, called Value, change `import json` to
+`import json { Json }`, and add the line `Value is Json` below the type.
 
 ### Starting from a notebook
 A notebook can be used with any recording and any trusted names. Its order can affect the share
@@ -211,16 +248,19 @@ about, they count like any other suspects, and the series of shares applies to t
 can't judge the calls around the fault, you may still be asked about every call that you can't
 judge.
 
-## How many questions
+## How many questions, and how long they take
+These times are for a judge that answers at once, and leave out the recording. They're from one
+machine, on which they vary by up to twice from run to run.
+
 | Recording | Questions | Time for all of them |
 |-|-|-|
 | A chain or a balanced tree of a million calls | about 20 | 0.1 s |
-| A cached 100 by 100 grid, where calls share callees | about 15 | 0.002 s |
+| A cached 100 by 100 grid, where calls share callees | about 15 | 0.001 s |
 | One call with 5,000 direct calls | up to 5,000 | 0.2 s |
-| One call with 100,000 direct calls | up to 100,000 | 1 minute |
-| The same, from a notebook that confirms all but one | 1 | 0.1 s |
-| One call with a million direct calls, once you trust all but one | 1 | 0.03 s |
-| Rod cutting, with 4,001 different calls and 8 million cache hits | up to 4,000 | 1 s |
+| One call with 100,000 direct calls | up to 100,000 | 100 s |
+| The same, from a notebook that confirms all but one | 1 | 0.03 s |
+| One call with a million direct calls, once you trust all but one | 1 | 0.05 s |
+| Rod cutting, with 4,001 different calls and 8 million cache hits | up to 4,000 | 0.4 s |
 
 A yes says nothing about a call's siblings, so a long row of direct calls can't be halved. Choosing
 a question takes time in proportion to the number of different calls, with one exception.
@@ -229,7 +269,7 @@ The exception is where many calls each make many repeated calls, as in a cached 
 to that time if nearly all that a cell reads is also read by one or two of the last cells that it
 reads, directly or through a wrapper, as in rod cutting, a sliding window or a matrix chain. In
 other tables, a question can take time for every cache hit. The worst are those in layers, such as
-Viterbi's, where each cell reads the whole layer before it: four layers of 1,000 take 10 s for 1,600
+Viterbi's, where each cell reads the whole layer before it: four layers of 1,000 take 4 s for 1,600
 questions.
 
 Shared calls take more questions if a right call can hide a wrong one, as when it takes a minimum.
@@ -240,9 +280,30 @@ the most in a sample was 173.
 If you can judge only the innermost 100 calls of a chain of 5,000, a fault in the 60th takes 16
 questions, and one in any of the 100 takes at most 66.
 
+## Limits
+- **A row is slow beside a large part that's been cleared.** A question takes time for cleared calls
+  too. A row of 5,000 direct calls takes 0.2 s alone, and 6 to 12 s beside a chain of a million that
+  the first few answers rule out.
+- **Trusting one of two functions that call each other can add questions.** The calls that the
+  trusted one makes are still suspects, and you can't clear them together by confirming it. Say that
+  a cached `a(n)` calls `a(n - 2)` and `b(n - 1)`, and `b(n)` calls `a(n - 1)` and `b(n - 2)`. From
+  `a(1000)`, a fault in `a(900)` takes 11 questions, but 452 with `b` trusted. `answer` refuses a
+  trusted call, so put your yes in the notebook and start a session from that. With a yes for
+  `b(899)` there, it takes 6 questions.
+- **A judge who can't reach the fault can take minutes to end undecided,** since it's asked about
+  every suspect. Say that the fault is in the 200th call of a chain, and the judge knows only the
+  innermost 100. A chain of 30,000 then takes about 9 s, and one of 100,000 takes about 2 minutes.
+- **A notebook of recursive values, such as syntax trees, has to be saved by `json.encode_deep`,**
+  in place of `json.encode`. That limits their depth: it fails with `TooDeep` for a value that's
+  nested more than about 250 levels deep.
+
 ## What's proved
-All of this is proved of Recording and Session, within the limits under "Where the proofs stop". A
-call that repeats stands for the first of its runs to return, so its direct calls are that run's.
+`stet prove` proves the statements in this section for every recording and every series of answers,
+within the limits under "Where the proofs stop". In short, it's proved that a blamed call really is
+at fault if your answers are true and your trust is deserved, that you're never asked the same thing
+twice, and that no answer is lost. That the questions are few and quick is only tested.
+
+A call that repeats stands for the first of its runs to return, so its direct calls are that run's.
 
 ### Starting
 - A session starts for every recording that's one whole tree, and for no other. It knows every call
@@ -277,9 +338,9 @@ call that repeats stands for the first of its runs to return, so its direct call
 ### Questions
 - You're asked only about suspects, and never about a function that you trust or a call in your
   notebook. Once a question is answered, it's never asked again, whatever you do later.
-- Each question is the nearest to its share, but only one step of that is proved. Given a share and
-  each call's count of suspects, that step picks the nearest, or the first to return of those that
-  tie. A call whose count is zero comes last.
+- Only the last step of choosing a question is proved. Given a share, the total of the suspects and
+  each call's count of them, that step picks the call that's nearest to the share, or the first to
+  return of those that tie. A call whose count is zero comes last.
 - The share goes back to the first of the series after each accepted yes, no or withdrawal, and
   after you trust a recorded function that wasn't trusted yet.
 
@@ -315,28 +376,56 @@ call that repeats stands for the first of its runs to return, so its direct call
   are proved never to panic, unless memory runs out. For `enter`, `leave` and `run`, the proofs are
   about calls that return or fail.
 
+`stet prove` lists three lines of notebook.stet and one of twentyq.stet as "Not proved, since this
+program doesn't build their code". All four are proved. They're steps in the proofs about starting
+from a notebook and listing one. Stet also goes through each program in this folder, and the notice
+comes from the demo and test/tables.stet, which don't make both of those calls. proved.stet makes
+them for all four types, so `stet prove proved.stet` gives no such notice, and `stet prove` fails if
+one of those steps doesn't hold.
+
 ## What's only tested
-- The rest of choosing a question: the counts of suspects, that the series starts at a half, the
-  shares after an "unsure" or from a notebook, and that you're asked about the call that was picked.
-  On generated trees, with any notebook, answers, refusals, withdrawals, later trust and failing
-  judges, each question is the one that a slow model asks.
-- That questions halve the search. Where no call repeats and the last answer wasn't "unsure", tests
+Tests check each of these on examples or on generated inputs, and no proof covers them.
+
+- **Each question is the one that the rules call for.** That takes in the counts of suspects and
+  their total, the half that the series starts at, the shares after an "unsure" or from a notebook,
+  and your being asked about the call that was picked. On generated trees, with any notebook,
+  answers, refusals, withdrawals, later trust and failing judges, each question is the one that a
+  slow model asks.
+- **Questions halve the search.** Where no call repeats and the last answer wasn't "unsure", tests
   on generated trees find no question that would split the suspects more evenly.
-- Where calls repeat, the split is an estimate, and tests limit the number of questions. They put
-  the fault in every call of a Fibonacci ladder, a change-making table, a 30 by 30 grid and an edit
-  distance, and in 408 calls of a 100 by 100 grid. They also draw loops that read a table's cells,
-  trusted calls that share a recursion, and earlier answers about other calls. A judge whose every
-  yes hides the fault gets at most 76 questions on a ladder of 4,096 calls. The times above, and the
-  counts for the 200 by 200 table, were only measured.
-- That after an "unsure", calls that are probably right count like any others once only they're
-  left.
-- That suspects, grounds, direct calls and unsettled calls are listed in order, and that the last
-  two have no repeats. Generated trees are compared with a slow model.
-- Which entries outweigh trust, since the code and its claims share one table for that.
-- That a notebook's order changes only the first share, and that reloading keeps the next question.
-- That recording and searching rod cutting takes under 10 seconds, and that a question in tables
-  like it takes at most 25 times as long as in one with few cache hits. It measures at 1 to 5 times.
-- That trusting a function and finishing the hunt takes under a second on a million direct calls.
-- That a notebook reads back from JSON, and that this page's two programs run as shown.
-- Which reason is given for a recording that isn't one tree, which reason and entry for a notebook
-  that's refused, and how a call is printed.
+- **The estimate for repeated calls keeps the questions few.** Tests put the fault in every call of
+  a Fibonacci ladder, a change-making table, a 30 by 30 grid and an edit distance, and in 408 calls
+  of a 100 by 100 grid. They also draw loops that read a table's cells, trusted calls that share a
+  recursion, and earlier answers about other calls. A judge whose every yes hides the fault gets at
+  most 76 questions on a ladder of 4,096 calls.
+- After an "unsure", calls that are probably right count like any others once only they're left.
+- The work that's skipped for speed, in cached tables and where no call is shared, changes no
+  question.
+- Suspects, grounds, direct calls and unsettled calls are listed in order, and the last two have no
+  repeats.
+- The entries that outweigh trust are the right ones. The code and its claims share one table for
+  that, so a proof couldn't catch a slip in it.
+- A notebook's order changes only the first share, and reloading keeps the next question.
+- Recording and searching rod cutting takes under 10 seconds. A question in tables like it takes at
+  most 25 times as long as in one with few cache hits, and measures at 1 to 4 times.
+- Trusting a function and finishing the hunt takes under a second on a million direct calls.
+- A notebook reads back from JSON, and this page's two programs run as shown.
+- A recording that isn't one tree gets the right reason, and a notebook that's refused gets the
+  right reason and entry. Calls and reasons print as they should.
+
+The other times on this page, and the counts for the 200 by 200 table, were only measured.
+
+## Working on the package
+NOTES.md has the rules that a change has to keep, and .ci/run checks them.
+
+| File | What it holds |
+|-|-|
+| twentyq.stet | All that a user imports, and the session that turns calls into numbers |
+| recording.stet, notebook.stet | The recorded calls, and the entries that are carried between sessions |
+| knowledge.stet | Answers, and what's known about each numbered call |
+| search.stet | The proved rules about suspects and blame |
+| estimate.stet, series.stet | The choice of a question, and the share that it aims at |
+| shortcuts.stet | The cache hits that a sweep through a table can skip |
+| proved.stet, proofs/ | Laws about several calls to the package, and the lemmas behind the claims |
+| tests/ | Tests of the public calls, their shared helpers, and the slow model in model.tests |
+| test/ | Scripts that run large hunts, and the programs on this page |

@@ -218,6 +218,23 @@ test "a notebook reads back from text" (
   expect reads_back(optionals) and reads_back(values)
 }
 
+type Syntax = leaf | branch(List<Syntax>)
+
+Syntax is Json
+
+fn notebook_of_depth(depth: Int) -> List<Entry<Syntax>> {
+  var tree = Syntax.leaf
+  for _ in 0..depth { tree = :branch([tree]) }
+  [Entry { call: Call { function: "parse", arguments: [], result: tree }, verdict: :yes }]
+}
+
+test "a notebook of recursive values reads back, unless they're too deep to save" {
+  entries = notebook_of_depth(250)
+  text = json.pretty(json.encode_deep(entries))
+  expect json.decode_strict<List<Entry<Syntax>>>(text) == entries
+  expect json.encode_deep(notebook_of_depth(260)) fails TooDeep {}
+}
+
 test "a notebook can be written by hand, and a misspelled verdict is refused" {
   text = `[{"call": {"function": "step", "arguments": [8], "result": 9}, "verdict": "unsure"}]`
   expect json.decode_strict<List<Entry<Int>>>(text) == [unsure(step(8))]
