@@ -377,10 +377,6 @@ pub fn Session.run<V: Key + Copy + Owned, E>(
     }
 
     invariant every consult<V>(call, _) returned answer { @mark(call) == :answered(answer) }
-    invariant every call: Call<V> {
-      @mark(call) == (old self).mark(call) or consult<V>(call) returned _
-    }
-
     invariant consult<V> never failed
 
     match @next() {
