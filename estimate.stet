@@ -35,8 +35,8 @@ pub type Estimate {
   has_shared_calls: Bool,
   lead: Size,
   pub readonly in_play: [Bool],
-  // A call can only reach those that returned before it, so nothing that's known of the calls
-  // before this one can affect a suspect. Every sweep leaves them out, which only saves time.
+  // A call can only reach those that returned before it, so none before this one leads to a call in
+  // play. The sweeps stop here, which saves time and changes no weight.
   first_in_play: Size,
 }
   claim @marks.size == @callees.size and @in_play.size == @callees.size and @lead < @callees.size
